@@ -1,0 +1,3 @@
+# refrain
+
+Finds the verses and refrains of one long sequence, from its similarity to itself.
