@@ -1,0 +1,134 @@
+// Lines two passages up from end to end, by dynamic time warping.
+import ./span { Span }
+import ./table { NotFinite }
+
+// The positions of two frames that are lined up, one from each passage.
+pub data Pair { first: Int, second: Int }
+
+pub data Alignment {
+  // In order, from both passages' first frames to their last. Where the pace differs, a frame is in
+  // two pairs.
+  pairs: List<Pair>,
+  // The mean, over the frames of both passages, of a frame's similarity to its partner. A frame
+  // with two partners scores their mean.
+  similarity: F64,
+}
+
+// An alignment is a series of steps, each of which uses up some frames of both passages.
+table Step | first: Int | second: Int {
+  even     | 1          | 1
+  slower   | 1          | 2
+  faster   | 2          | 1
+}
+
+// The last step of the best alignment to each reachable cell of one row.
+type TraceRow { first_column: Int, steps: List<Step> }
+
+// Returns the alignment with the highest similarity. There's none if the passages overlap, or if
+// one is more than twice as long as the other.
+pub fn best(
+  first: Span,
+  second: Span,
+  compare: pure fn(Int, Int) -> F64 fails NotFinite,
+) -> Alignment? {
+  claim if succeeds and result is not none { not first.overlaps(second) }
+
+  if first.overlaps(second) { return none }
+  if first.length() > 2 * second.length() or second.length() > 2 * first.length() { return none }
+
+  // Working from the earlier passage gives both orders the same answer, down to ties and rounding.
+  if first.start < second.start { return follow(first, second, compare) }
+  Alignment { pairs, similarity } = follow(second, first, compare)
+  Alignment {
+    pairs: pairs.map(pair => Pair { first: pair.second, second: pair.first }),
+    similarity,
+  }
+}
+
+// Walks back along the best steps, and scores the pairs that they make.
+fn follow(
+  first: Span,
+  second: Span,
+  compare: pure fn(Int, Int) -> F64 fails NotFinite,
+) -> Alignment {
+  trace = best_steps(first, second, compare)
+  var pairs = List<Pair>(), total = 0.0, lowest = F64.infinity()
+  var row = first.length(), column = second.length()
+  while row > 0 {
+    decreases row
+
+    step = trace[row - 1].steps[column - trace[row - 1].first_column]
+    weight = if step is :even { 2.0 } else { 1.5 }
+    for i in reverse row - step.first..row {
+      for j in reverse column - step.second..column {
+        pair = Pair { first: first.start + i, second: second.start + j }
+        value = compare(pair.first, pair.second)
+        total += weight * value
+        lowest = min(lowest, value)
+        pairs.push(pair)
+      }
+    }
+
+    row -= step.first
+    column -= step.second
+  }
+
+  pairs.reverse()
+
+  // Rounding could otherwise fail a repeat whose every pair is exactly at the threshold.
+  Alignment { pairs, similarity: max(total / F64(first.length() + second.length()), lowest) }
+}
+
+// A cell is a count of the frames used from each passage. Each step's weights add up to the frames
+// that it uses, so all alignments have the same total weight, and the best sum is the best mean.
+fn best_steps(
+  first: Span,
+  second: Span,
+  compare: pure fn(Int, Int) -> F64 fails NotFinite,
+) -> List<TraceRow> {
+  (height, width) = (first.length(), second.length())
+  var trace = List<TraceRow>()
+  var sums = List.filled(width + 1, 0.0), sums_above = copy sums, sums_two_above = copy sums
+  var values = copy sums, values_above = copy sums
+  for row in 1..=height {
+    // These are the columns that can be reached from the start, and can still reach the end.
+    low = max((row + 1) / 2, width - 2 * (height - row))
+    high = min(2 * row, width - (height - row + 1) / 2)
+
+    // A step of two pairs can pass through a cell just outside them.
+    for column in max(low - 1, 1)..=min(high + 1, width) {
+      values[column] = compare(first.start + row - 1, second.start + column - 1)
+    }
+
+    var steps = List<Step>()
+    for column in low..=high {
+      value = values[column]
+      var step: Step? = none, sum = 0.0
+      if is_reachable(row - 1, column - 1) {
+        (step, sum) = (:even, sums_above[column - 1] + 2.0 * value)
+      }
+
+      if is_reachable(row - 1, column - 2) {
+        slower = sums_above[column - 2] + 1.5 * (values[column - 1] + value)
+        if step is none or slower > sum { (step, sum) = (:slower, slower) }
+      }
+
+      if is_reachable(row - 2, column - 1) {
+        faster = sums_two_above[column - 1] + 1.5 * (values_above[column] + value)
+        if step is none or faster > sum { (step, sum) = (:faster, faster) }
+      }
+
+      sums[column] = sum
+      steps.push(step else panic("some step leads to every reachable cell"))
+    }
+
+    trace.push(TraceRow { first_column: low, steps })
+    swap(edit sums_two_above, edit sums_above)
+    swap(edit sums_above, edit sums)
+    swap(edit values_above, edit values)
+  }
+
+  trace
+}
+
+fn is_reachable(row: Int, column: Int) -> Bool { row <= 2 * column and column <= 2 * row }

@@ -1,0 +1,54 @@
+import random
+import refrain { NotFinite, Pair, align }
+import ./model { all_paths, is_path, mean_along, same, span }
+
+test "a held frame is paired twice" {
+  found = try align("abcabbc".bytes, span(0, 3), span(3, 7), same)
+  expect found.pairs.map(pair => (pair.first, pair.second)) == [(0, 3), (1, 4), (1, 5), (2, 6)]
+  expect found.similarity == 1.0
+}
+
+test "a tie keeps an even pace" {
+  found = try align("aaaaaaaa".bytes, span(0, 4), span(4, 8), same)
+  expect found.pairs == List.filled_by(4, i => Pair { first: i, second: i + 4 })
+}
+
+test "a passage isn't aligned with itself, or with one that overlaps it" {
+  expect align("aaaaaa".bytes, span(0, 3), span(each(0..3), 4), same) is none
+}
+
+test "rounding doesn't pull a mean below all of its terms" {
+  length = each(1..30)
+  level = each(0.1, 0.7, 0.8)
+  frames = List.filled(2 * length, 0)
+  found = try align(frames, span(0, length), span(length, 2 * length), (_, _) => level)
+  expect found.similarity >= level
+}
+
+test "a similarity that isn't finite is reported" {
+  bad = each(F64.nan(), F64.infinity(), -F64.infinity())
+  expect align([1, 2], span(1, 2), span(0, 1), (_, _) => bad) fails NotFinite {
+    earlier: 0,
+    later: 1,
+  }
+}
+
+// This isn't symmetric, so it also shows that the earlier frame goes first.
+fn lopsided(a: F64, b: F64) -> F64 { -(a - 0.7 * b).abs() }
+
+test "the alignment is the best of all paths, in either order" (seed: u16) {
+  var rng = random.new(seed)
+  frames = List.filled_by(14, _ => rng.float())
+  first = span(0, rng.between(1, 7))
+  second = span(7, 7 + rng.between(1, 7))
+  best = all_paths(first, second).map(path => mean_along(frames, path, lopsided)).max()
+  for (a, b) in [(first, second), (second, first)] {
+    found = align(frames, a, b, lopsided)
+    expect (found is none) == (best is none)
+    if found is some(alignment) and best is some(highest) {
+      expect is_path(alignment.pairs, a, b)
+      expect alignment.similarity.is_near(highest, 1e-12)
+      expect mean_along(frames, alignment.pairs, lopsided).is_near(highest, 1e-12)
+    }
+  }
+}
