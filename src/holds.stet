@@ -1,0 +1,29 @@
+// A hold is a steady stretch, such as a silence or a held pose. Any piece of one matches any other,
+// but nothing has gone away and come back, so it has to count as a single passage.
+import ./span { Span }
+import ./table { NotFinite }
+
+// For each frame, the hold that it's in. Where the sequence keeps changing, that's just the frame.
+pub type Holds { of_frame: List<Span> }
+
+// A hold goes on while each new frame meets the threshold against its frames so far, on average.
+pub fn find(
+  size: Size,
+  threshold: F64,
+  compare: pure fn(Int, Int) -> F64 fails NotFinite,
+) -> Holds {
+  var of_frame = List<Span>(), start = 0
+  for next in 1..size {
+    var margin = 0.0
+    for frame in start..next { margin += compare(frame, next) - threshold }
+    if margin < 0.0 {
+      of_frame.grow_to(next, Span { start, end: next })
+      start = next
+    }
+  }
+
+  if start < size { of_frame.grow_to(size, Span { start, end: size }) }
+  Holds { of_frame }
+}
+
+pub fn Holds.at(self, frame: Int) -> Span { @of_frame[frame] }

@@ -1,0 +1,68 @@
+// The step that's shared by the two searches for diagonal paths through the table. It works a row
+// at a time, and remembers only where each path began.
+import ./options { Options }
+
+// The best path to some cell.
+pub data Trail {
+  // The sum of its gains.
+  score: F64,
+  start_row: Int,
+  start_column: Int,
+  // Counts frames on both sides: up for a step that goes below the threshold, and otherwise down as
+  // far as 0. This tells a changed passage from scattered flaws, on any scale of similarity.
+  misses: Int,
+}
+
+pub const no_trail = Trail { score: -F64.infinity(), start_row: 0, start_column: 0, misses: 0 }
+
+pub data Cell {
+  gain: F64,
+  // The trail that steps diagonally into this cell, before that step.
+  entering: Trail,
+  best: Trail,
+}
+
+pub const empty_cell = Cell { gain: 0.0, entering: no_trail, best: no_trail }
+
+pub fn starting_at(row: Int, column: Int) -> Trail {
+  Trail { score: 0.0, start_row: row, start_column: column, misses: 0 }
+}
+
+// How far a similarity is above the threshold. The slack lets a run that's exactly at the threshold
+// still grow. It only widens the search, since an alignment has the last word.
+pub fn gain_of(similarity: F64, options: Options) -> F64 {
+  similarity - options.threshold + (options.threshold.abs() * 1e-9 + F64.smallest_normal())
+}
+
+// Finds the best way into a cell: diagonally, or by the second half of a step that entered the cell
+// to its left or the one above. A step of two columns earns the mean of its gains, so that a trail
+// has nothing to win by dawdling. A step of two rows earns `tall_weight` times that.
+pub inline fn advance(
+  entering: Trail,
+  gain: F64,
+  left: Cell,
+  above: Cell,
+  tall_weight: F64,
+  options: Options,
+) -> Cell {
+  var best = entering.extended(gain, gain, 2, options)
+  wide = left.entering.extended(0.5 * (left.gain + gain), min(left.gain, gain), 3, options)
+  if wide.score > best.score { best = wide }
+  tall_gain = 0.5 * (above.gain + gain) * tall_weight
+  tall = above.entering.extended(tall_gain, min(above.gain, gain), 3, options)
+  if tall.score > best.score { best = tall }
+  Cell { gain, entering, best }
+}
+
+// A difference that's long enough to be a section ends the trail, however well it began.
+inline fn Trail.extended(
+  self,
+  earned: F64,
+  worst_gain: F64,
+  frames: Int,
+  options: Options,
+) -> Trail {
+  misses = if worst_gain < 0.0 { @misses + frames } else { max(@misses - frames, 0) }
+  if misses >= 2 * options.min_length { return no_trail }
+  Trail { ..self, score: @score + earned, misses }
+}
