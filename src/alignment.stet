@@ -1,4 +1,5 @@
 // Lines two passages up from end to end, by dynamic time warping.
+import ./options { Options }
 import ./span { Span }
 import ./table { NotFinite }
 
@@ -23,6 +24,18 @@ table Step | first: Int | second: Int {
 
 // The last step of the best alignment to each reachable cell of one row.
 type TraceRow { first_column: Int, steps: List<Step> }
+
+// Decides whether two passages are repeats of each other, and returns their alignment if they are.
+pub fn as_repeats(
+  first: Span,
+  second: Span,
+  options: Options,
+  compare: pure fn(Int, Int) -> F64 fails NotFinite,
+) -> Alignment? {
+  if not options.allows_pace(first, second) { return none }
+  found = try best(first, second, compare)
+  if found.similarity >= options.threshold { found } else { none }
+}
 
 // Returns the alignment with the highest similarity. There's none if the passages overlap, or if
 // one is more than twice as long as the other.

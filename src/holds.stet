@@ -27,3 +27,10 @@ pub fn find(
 }
 
 pub fn Holds.at(self, frame: Int) -> Span { @of_frame[frame] }
+
+pub fn Holds.is_steady(self, span: Span) -> Bool { @at(span.start).contains(span) }
+
+// Moves both ends outward, so that neither cuts a hold.
+pub fn Holds.widened(self, span: Span) -> Span {
+  Span { start: @at(span.start).start, end: @at(span.end - 1).end }
+}

@@ -66,3 +66,5 @@ inline fn Trail.extended(
   if misses >= 2 * options.min_length { return no_trail }
   Trail { ..self, score: @score + earned, misses }
 }
+
+pub fn Trail.is_alive(self) -> Bool { @score > no_trail.score }

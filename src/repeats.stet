@@ -1,0 +1,121 @@
+// Finds everywhere that one passage comes back. This gathers the streaks that cross the passage's
+// rows of the table, even where they run on beyond it.
+import ./alignment
+import ./holds { Holds }
+import ./options { Options }
+import ./span { Span }
+import ./table { NotFinite }
+import ./trail { Cell, empty_cell }
+
+// Each of the passage's frames earns one gain, so a step of two rows earns twice its mean. It gets
+// a little less, so that an even pace wins where any pace would fit.
+const tall_weight = 1.9
+
+data Match { span: Span, score: F64 }
+
+// Returns the repeats that lie in the regions, in order. They overlap neither the passage nor each
+// other.
+pub fn find(
+  passage: Span,
+  regions: [Span],
+  holds: Holds,
+  options: Options,
+  compare: pure fn(Int, Int) -> F64 fails NotFinite,
+) -> List<Span> {
+  var matches = List<Match>()
+  for region in regions.flat_map(each => each.without(passage)) {
+    if region.length() < options.min_length { continue }
+    for Match { span: rough, score } in trails_across(passage, region, options, compare) {
+      span = with_whole_holds(rough, passage, region, holds) else continue
+      if span.length() >= options.min_length and options.allows_pace(passage, span) {
+        matches.push(Match { span, score })
+      }
+    }
+  }
+
+  best_disjoint(matches).filter(span => {
+    alignment.as_repeats(passage, span, options, compare) is not none
+  })
+}
+
+// A steady passage matches any piece of a hold, so it's only compared with whole ones, and never
+// with its own.
+fn with_whole_holds(span: Span, passage: Span, region: Span, holds: Holds) -> Span? {
+  if not holds.is_steady(passage) and not holds.is_steady(span) { return span }
+  whole = holds.widened(span)
+  if whole.overlaps(passage) { none } else { whole.intersection(region) }
+}
+
+// Returns the best trail from the passage's first row to each cell of its last, if that gains
+// anything. Most trails die within a few rows, so only the cells just after live ones are visited.
+fn trails_across(
+  passage: Span,
+  region: Span,
+  options: Options,
+  compare: pure fn(Int, Int) -> F64 fails NotFinite,
+) -> List<Match> {
+  // These are indexed from the region's start, plus 1 for an empty cell on the left.
+  var cells = List.filled(region.length() + 1, empty_cell), above = copy cells
+  var visited = List.filled_by(region.length(), at => at + 1), visited_above = List<Int>()
+  for row in passage.start..passage.end {
+    if row > passage.start {
+      for at in visited_above { above[at] = empty_cell }
+      swap(edit cells, edit above)
+      swap(edit visited, edit visited_above)
+      list_reachable(above, visited_above, edit visited)
+    }
+
+    for at in visited {
+      column = region.start + at - 1
+      gain = trail.gain_of(compare(row, column), options)
+      entering = if row == passage.start {
+        trail.starting_at(row, column)
+      } else {
+        above[at - 1].best
+      }
+
+      cells[at] = trail.advance(entering, gain, cells[at - 1], above[at], tall_weight, options)
+    }
+  }
+
+  visited.filter(at => cells[at].best.score > 0.0).map(at => {
+    best = cells[at].best
+    Match { span: Span { start: best.start_column, end: region.start + at }, score: best.score }
+  })
+}
+
+// Lists, in order, the cells of the next row that a step from this one can touch.
+fn list_reachable(cells: [Cell], visited: [Int], edit reachable: List<Int>) {
+  reachable.clear()
+  var unlisted = 0
+  for at in visited {
+    if not cells[at].best.is_alive() and not cells[at].entering.is_alive() { continue }
+    for next in max(at, unlisted)..min(at + 3, cells.size) { reachable.push(next) }
+    unlisted = at + 3
+  }
+}
+
+// Chooses the matches that don't overlap and have the highest total score.
+fn best_disjoint(take matches: List<Match>) -> List<Span> {
+  matches.sort_by(each => each.span.end)
+
+  // totals[n] is the best that the first n matches can do.
+  var totals: List<F64> = [0.0]
+  for at, each in matches {
+    totals.push(max(totals[at], totals[count_before(matches, each.span)] + each.score))
+  }
+
+  var chosen = List<Span>(), count = matches.size
+  for at in reverse 0..matches.size {
+    if at < count and totals[at + 1] > totals[at] {
+      chosen.push(matches[at].span)
+      count = count_before(matches, matches[at].span)
+    }
+  }
+
+  chosen.reversed()
+}
+
+fn count_before(matches: [Match], span: Span) -> Int {
+  matches.partition_point(each => each.span.end <= span.start)
+}
