@@ -3,15 +3,32 @@
 pub module
 
 import ./src/alignment
+import ./src/families
 import ./src/options
 import ./src/span
+import ./src/structure
 import ./src/table
 
 pub type Alignment = alignment.Alignment
+pub type Family = structure.Family
 pub type NotFinite = table.NotFinite
 pub type Options = options.Options
 pub type Pair = alignment.Pair
+pub type Section = structure.Section
 pub type Span = span.Span
+pub type Structure = structure.Structure
+
+// Divides the frames into sections, and gives the same label to those that repeat each other.
+// `similarity` is higher for frames that are more alike, and is always given the earlier one first.
+pub fn find<T: Any>(frames: [T], options: Options, similarity: pure fn(T, T) -> F64) -> Structure
+    fails NotFinite {
+  layout = families.find(
+    frames.size,
+    options,
+    (row, column) => table.cell(frames, row, column, similarity),
+  )
+  structure.of(layout, options, (row, column) => table.cell(frames, row, column, similarity))
+}
 
 // Lines up any two passages as well as they can be, however alike they are. There's no alignment if
 // they overlap, or if one is more than twice as long as the other.

@@ -1,5 +1,5 @@
 // Slow, plain statements of the rules, which share no code with the package.
-import refrain { Alignment, Pair, Span }
+import refrain { Options, Pair, Span, Structure }
 
 pub fn same(a: u8, b: u8) -> F64 {
   if a == b { 1.0 } else { 0.0 }
@@ -58,4 +58,39 @@ pub fn all_paths(first: Span, second: Span) -> List<List<Pair>> {
   }
 
   paths
+}
+
+// Checks the rules that hold for any input.
+pub fn expect_rules<T: Any>(
+  found: Structure,
+  frames: [T],
+  options: Options,
+  similarity: fn(T, T) -> F64,
+) {
+  var next_frame = 0, next_label = 0
+  for section in found.sections {
+    expect section.span.start == next_frame and section.label <= next_label
+    next_frame = section.span.end
+    next_label = max(next_label, section.label + 1)
+
+    representative = found.families[section.label].representative
+    expect (section.alignment is none) == (section.span == representative)
+    alignment = section.alignment else continue
+    expect section.span.end <= representative.start or representative.end <= section.span.start
+    expect is_path(alignment.pairs, representative, section.span)
+    expect alignment.similarity >= options.threshold
+    expect mean_along(frames, alignment.pairs, similarity).is_near(alignment.similarity, 1e-9)
+
+    lengths =
+      [section.span.end - section.span.start, representative.end - representative.start].sorted()
+    expect lengths[0] >= options.min_length
+    expect F64(lengths[1]) <= F64(lengths[0]) * options.max_stretch + 1e-9
+  }
+
+  expect next_frame == frames.size and next_label == found.families.size
+  for label, family in found.families {
+    members = found.sections.filter(section => section.label == label).map(section => section.span)
+    expect members.has(family.representative)
+    expect family.repeats == members.filter(member => member != family.representative)
+  }
 }

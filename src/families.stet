@@ -1,0 +1,65 @@
+// Reconciles the streaks into families. The best supported passage goes first, and takes all of its
+// repeats, so later ones only compete for the frames that are left.
+import ./holds { Holds }
+import ./layout { Layout }
+import ./options { Options }
+import ./repeats
+import ./span { Span }
+import ./streaks
+import ./table { NotFinite }
+
+// What one family is chosen from.
+type Search { free: List<Span>, holds: Holds, options: Options }
+
+data Proposal { center: Span, repeats: List<Span> }
+
+pub fn find(
+  size: Size,
+  options: Options,
+  compare: pure fn(Int, Int) -> F64 fails NotFinite,
+) -> Layout {
+  claim if succeeds { result.size == size }
+
+  var layout = Layout.new(size)
+  var search = Search {
+    free: layout.free_regions(options.min_length),
+    holds: holds.find(size, options.threshold, compare),
+    options,
+  }
+
+  // A strong streak can hide a weak one beside it, so what's left free is searched again.
+  loop {
+    count = layout.centers.size
+    passages = streaks.passages(streaks.find(search.free, search.holds, options, compare))
+    var tried = Set<Span>()
+    for passage in passages {
+      while search.seeds_in(passage).first_where(each => not tried.has(each)) is some(seed) {
+        tried.add(seed)
+        proposal = search.propose(seed, compare)
+        if proposal.repeats.is_empty() { continue }
+        layout.add_family(proposal.center, proposal.repeats)
+        search.free = layout.free_regions(options.min_length)
+      }
+    }
+
+    if layout.centers.size == count { return layout }
+  }
+}
+
+// The free parts of a passage that are long enough to be sections. A piece of a hold stands for the
+// whole of it.
+fn Search.seeds_in(self, passage: Span) -> List<Span> {
+  @free.filter_map(region => {
+    part = try passage.intersection(region)
+    if part.length() < @options.min_length { return none }
+    if @holds.is_steady(part) { @holds.widened(part).intersection(region) } else { part }
+  })
+}
+
+fn Search.propose(
+  self,
+  center: Span,
+  compare: pure fn(Int, Int) -> F64 fails NotFinite,
+) -> Proposal {
+  Proposal { center, repeats: repeats.find(center, @free, @holds, @options, compare) }
+}

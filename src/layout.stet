@@ -1,0 +1,62 @@
+// The sequence, divided into pieces. It starts as one free piece, from which families are cut.
+import ./span { Span }
+
+// A piece with no family is free.
+pub data Piece { span: Span, family: Size? = none }
+
+pub type Layout {
+  pub readonly size: Size,
+  pub readonly pieces: List<Piece>,
+  // For each family, a member that all of its others are repeats of.
+  pub readonly centers: List<Span> = [],
+}
+  claim tiles(@pieces, @size)
+
+spec fn tiles(pieces: [Piece], size: Int) -> Bool {
+  if pieces.is_empty() { return size == 0 }
+  pieces[0].span.start == 0
+    and pieces[pieces.size - 1].span.end == size
+    and every i in 1..pieces.size { pieces[i - 1].span.end == pieces[i].span.start }
+}
+
+pub fn Layout.new(size: Size) -> Layout {
+  claim result.size == size
+
+  if size == 0 { return Layout { size, pieces: [] } }
+  Layout { size, pieces: [Piece { span: Span { start: 0, end: size } }] }
+}
+
+pub fn Layout.members(self, family: Size?) -> List<Span> {
+  @pieces.filter(piece => piece.family == family).map(piece => piece.span)
+}
+
+pub fn Layout.free_regions(self, min_length: Int) -> List<Span> {
+  @members(none).filter(span => span.length() >= min_length)
+}
+
+// All of the family's frames have to be free.
+pub fn Layout.add_family(edit self, center: Span, repeats: [Span]) {
+  claim @size == old @size
+
+  family = @centers.size
+  @centers.push(center)
+  @cut_out(center, family)
+  for span in repeats { @cut_out(span, family) }
+}
+
+fn Layout.cut_out(edit self, span: Span, family: Size) {
+  claim @size == old @size
+
+  at = @pieces.find_where(piece => piece.family is none and piece.span.contains(span))
+    else panic("a family is only made of free frames")
+
+  whole = @pieces[at].span
+  @pieces[at] = Piece { span, family }
+  if span.end < whole.end {
+    @pieces.insert(at + 1, Piece { span: Span { start: span.end, end: whole.end } })
+  }
+
+  if whole.start < span.start {
+    @pieces.insert(at, Piece { span: Span { start: whole.start, end: span.start } })
+  }
+}

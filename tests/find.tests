@@ -1,0 +1,97 @@
+import random
+import refrain { NotFinite, Options, Section }
+import ./model { expect_rules, same, span }
+
+// Writes each section after its label, as in "A:abcd B:xy A:abcd".
+fn outline(text: Str, min_length: Size = 4, threshold: F64 = 0.8) -> Text {
+  options = Options { threshold, min_length }
+  found = refrain.find(text.bytes, options, same)
+  expect_rules(found, text.bytes, options, same)
+  found.sections.map(each => "{each.name()}:{text[each.span.start..each.span.end]}").join(" ")
+}
+
+test "verses, refrains and a bridge" {
+  found =
+    refrain.find("abcdeVWXYZabcde01234VWXYZ".bytes, Options { threshold: 0.8, min_length: 4 }, same)
+  expect found.form() == "A B A C B"
+}
+
+test "a sequence with no repeats is one section, or none if it's empty" {
+  expect outline("") == ""
+  expect outline("a") == "A:a"
+  expect outline("abcdefghijkl") == "A:abcdefghijkl"
+  expect outline("abcXYZWabc") == "A:abcXYZWabc"
+  expect outline("abcdabcd", min_length: 1 << 56) == "A:abcdabcd"
+}
+
+test "varied repeats are labeled alike" {
+  expect outline("abcdefgh0123abcXefgh4567abbcdeffgh")
+    == "A:abcdefgh B:0123 A:abcXefgh C:4567 A:abbcdeffgh"
+}
+
+test "cycles in a row are separate sections" {
+  expect outline("abcdeabcdeabbcdeabcde") == "A:abcde A:abcde A:abbcde A:abcde"
+}
+
+test "a threshold of 1 asks for exact repeats" {
+  expect outline("abcdefabXdefabcdef", threshold: 1.0) == "A:abcdef B:abXdef A:abcdef"
+}
+
+test "a steady stretch doesn't repeat itself, but can come back" {
+  expect outline("aaaaaaaaaaaaaaaaaaaa") == "A:aaaaaaaaaaaaaaaaaaaa"
+  expect outline("aaaaaaaaaaaaWXYZaaaaaaaaaaaaaaa") == "A:aaaaaaaaaaaa B:WXYZ A:aaaaaaaaaaaaaaa"
+}
+
+test "a slow drift doesn't repeat itself" {
+  options = Options { threshold: -F64(each(1, 5, 12, 30)), min_length: each(1, 3, 8) }
+  found = refrain.find(List.filled_by(90, i => F64(i)), options, (a, b) => -(a - b).abs())
+  expect found.form() == "A"
+}
+
+test "the limit on pace is the caller's" {
+  frames = "abcdefgh0123abbccddeeffggh".bytes
+  options = Options { threshold: 1.0, min_length: 8 }
+  expect refrain.find(frames, options, same).form() == "A"
+  found = refrain.find(frames, Options { ..options, max_stretch: 2.0 }, same)
+  expect found.families[0].repeats == [span(12, 26)]
+}
+
+test "labels go on after Z" {
+  names = [0, 25, 26, 27, 701, 702].map(
+    label => Section { span: span(0, 1), label, alignment: none }.name()
+  )
+  expect names == ["A", "Z", "AA", "AB", "ZZ", "AAA"]
+}
+
+test "a similarity that isn't finite is reported" {
+  frames = [1.0, 2.0, 3.0, F64.nan(), 5.0]
+  expect refrain.find(
+    frames,
+    Options { threshold: 0.0, min_length: each(1, 9) },
+    (a, b) => -(a - b).abs(),
+  ) fails NotFinite { later: 3, .. }
+}
+
+type Letter = u8 where it < 3
+type ShortLength = Size where 1 <= it <= 6
+
+test "the rules hold for any letters" (letters: List<Letter>, min_length: ShortLength, tenths: u8) {
+  options = Options { threshold: F64(tenths % 12) / 10.0, min_length }
+  frames: List<u8> = letters.map(letter => u8(letter))
+  expect_rules(refrain.find(frames, options, same), frames, options, same)
+}
+
+test "the rules hold for any table" (seed: u16, min_length: ShortLength) {
+  var rng = random.new(seed)
+  size = rng.below(60)
+  table = List.filled_by(size * size, _ => rng.float())
+  frames = List.filled_by(size, i => i)
+  options = Options {
+    threshold: 0.4 + rng.float() / 2.0,
+    min_length,
+    max_stretch: 1.0 + rng.float(),
+  }
+
+  found = refrain.find(frames, options, (a, b) => table[a * size + b])
+  expect_rules(found, frames, options, (a, b) => table[a * size + b])
+}
