@@ -35,8 +35,9 @@ pub fn find(
     for passage in passages {
       while search.seeds_in(passage).first_where(each => not tried.has(each)) is some(seed) {
         tried.add(seed)
-        proposal = search.propose(seed, compare)
-        if proposal.repeats.is_empty() { continue }
+        whole = search.propose(seed, compare)
+        if whole.repeats.is_empty() { continue }
+        proposal = search.narrowed(whole, passages, compare)
         layout.add_family(proposal.center, proposal.repeats)
         search.free = layout.free_regions(options.min_length)
       }
@@ -62,4 +63,40 @@ fn Search.propose(
   compare: pure fn(Int, Int) -> F64 fails NotFinite,
 ) -> Proposal {
   Proposal { center, repeats: repeats.find(center, @free, @holds, @options, compare) }
+}
+
+// A verse and the refrain after it make one streak. They're told apart only because one of them
+// also comes back alone, so such a part goes first, and the rest is left for a later family.
+fn Search.narrowed(
+  self,
+  take proposal: Proposal,
+  passages: [Span],
+  compare: pure fn(Int, Int) -> F64 fails NotFinite,
+) -> Proposal {
+  var tried = List<Span>()
+  for passage in passages {
+    inside = passage.intersection(proposal.center) else continue
+    part = @seeds_in(inside).first() else continue
+    if not divides(part, proposal.center, @options.min_length) { continue }
+    if tried.any(other => is_near(other, part, @options.min_length / 2)) { continue }
+    narrower = @propose(part, compare)
+    if is_commoner(narrower, proposal) { proposal = narrower } else { tried.push(part) }
+  }
+
+  proposal
+}
+
+// Whether taking the part out of the whole leaves enough for another section.
+fn divides(part: Span, whole: Span, min_length: Int) -> Bool {
+  whole.contains(part) and whole.without(part).any(rest => rest.length() >= min_length)
+}
+
+fn is_near(a: Span, b: Span, tolerance: Int) -> Bool {
+  (a.start - b.start).abs() <= tolerance and (a.end - b.end).abs() <= tolerance
+}
+
+// It takes a quarter more occurrences, so that a recording that stops partway through one cycle
+// doesn't split all of its other cycles in two.
+fn is_commoner(part: Proposal, whole: Proposal) -> Bool {
+  4 * (part.repeats.size + 1) >= 5 * (whole.repeats.size + 1)
 }

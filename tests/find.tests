@@ -33,6 +33,16 @@ test "cycles in a row are separate sections" {
   expect outline("abcdeabcdeabbcdeabcde") == "A:abcde A:abcde A:abbcde A:abcde"
 }
 
+test "a verse is parted from a refrain that also comes back alone" {
+  expect outline("abcdefghWXYZabcdefghWXYZ0123WXYZ")
+    == "A:abcdefgh B:WXYZ A:abcdefgh B:WXYZ C:0123 B:WXYZ"
+  expect outline("abcdefghWXYZabcdefghWXYZ") == "A:abcdefghWXYZ A:abcdefghWXYZ"
+}
+
+test "a cycle that's cut short doesn't split the others" {
+  expect outline("abcdefgh".repeat(5) + "abcd") == "A:abcdefgh ".repeat(5) + "B:abcd"
+}
+
 test "a threshold of 1 asks for exact repeats" {
   expect outline("abcdefabXdefabcdef", threshold: 1.0) == "A:abcdef B:abXdef A:abcdef"
 }
