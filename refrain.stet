@@ -5,6 +5,7 @@ pub module
 import ./src/alignment
 import ./src/families
 import ./src/options
+import ./src/slivers
 import ./src/span
 import ./src/structure
 import ./src/table
@@ -22,12 +23,17 @@ pub type Structure = structure.Structure
 // `similarity` is higher for frames that are more alike, and is always given the earlier one first.
 pub fn find<T: Any>(frames: [T], options: Options, similarity: pure fn(T, T) -> F64) -> Structure
     fails NotFinite {
-  layout = families.find(
-    frames.size,
-    options,
-    (row, column) => table.cell(frames, row, column, similarity),
-  )
-  structure.of(layout, options, (row, column) => table.cell(frames, row, column, similarity))
+  analyze(frames.size, options, (row, column) => table.cell(frames, row, column, similarity))
+}
+
+fn analyze(
+  size: Size,
+  options: Options,
+  compare: pure fn(Int, Int) -> F64 fails NotFinite,
+) -> Structure {
+  var layout = families.find(size, options, compare)
+  slivers.absorb(edit layout, options, compare)
+  structure.of(layout, options, compare)
 }
 
 // Lines up any two passages as well as they can be, however alike they are. There's no alignment if

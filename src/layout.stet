@@ -60,3 +60,29 @@ fn Layout.cut_out(edit self, span: Span, family: Size) {
     @pieces.insert(at, Piece { span: Span { start: whole.start, end: span.start } })
   }
 }
+
+// Removes a free piece, and extends its neighbors to meet at the boundary.
+pub fn Layout.dissolve(edit self, at: Size, boundary: Size) {
+  require at < @pieces.size, @pieces[at].span.start <= boundary <= @pieces[at].span.end
+  require at > 0 or boundary == @pieces[at].span.start
+  require at + 1 < @pieces.size or boundary == @pieces[at].span.end
+
+  claim @size == old @size
+
+  if at > 0 {
+    span = Span { start: @pieces[at - 1].span.start, end: boundary }
+    resize(edit @pieces[at - 1], span, edit @centers)
+  }
+
+  if at + 1 < @pieces.size {
+    span = Span { start: boundary, end: @pieces[at + 1].span.end }
+    resize(edit @pieces[at + 1], span, edit @centers)
+  }
+
+  _ = @pieces.remove(at)
+}
+
+fn resize(edit piece: Piece, span: Span, edit centers: [Span]) {
+  if piece.family is some(family) and centers[family] == piece.span { centers[family] = span }
+  piece.span = span
+}

@@ -43,6 +43,23 @@ test "a cycle that's cut short doesn't split the others" {
   expect outline("abcdefgh".repeat(5) + "abcd") == "A:abcdefgh ".repeat(5) + "B:abcd"
 }
 
+test "a few stray frames join a neighbor" {
+  expect outline("abcdefghij-abcdefghij=abcdefghij+").split(' ').count() == 3
+  expect outline("-abcdefghijWXYZabcdefghij") == "A:-abcdefghij B:WXYZ A:abcdefghij"
+  expect outline("abcdefghaabcdefgh", threshold: 1.0) == "A:abcdefgh A:aabcdefgh"
+}
+
+test "stray frames go to the neighbor that they fit best, or are shared" {
+  expect outline("abcdWXYZ0123abcdWWXYZ4567WXYZ", threshold: 0.7)
+    == "A:abcd B:WXYZ C:0123 A:abcd B:WWXYZ D:4567 B:WXYZ"
+  expect outline("abcdefgh0123abcdefgh-+abcdefgh", threshold: 0.9)
+    == "A:abcdefgh B:0123 A:abcdefgh- A:+abcdefgh"
+}
+
+test "stray frames stay apart if they would take a neighbor under the threshold" {
+  expect outline("abcdef-abcdef", threshold: 1.0) == "A:abcdef B:- A:abcdef"
+}
+
 test "a threshold of 1 asks for exact repeats" {
   expect outline("abcdefabXdefabcdef", threshold: 1.0) == "A:abcdef B:abXdef A:abcdef"
 }

@@ -1,0 +1,71 @@
+// A repeat's ends are seldom exact, which leaves slivers: free pieces too short to be sections.
+// Each one goes to a neighbor, so that it doesn't clutter the form.
+import ./alignment
+import ./layout { Layout }
+import ./options { Options }
+import ./table { NotFinite }
+
+// A sliver stays where taking it in would put a neighbor's family outside the options.
+pub fn absorb(
+  edit layout: Layout,
+  options: Options,
+  compare: pure fn(Int, Int) -> F64 fails NotFinite,
+) {
+  claim layout.size == old layout.size
+
+  // Going backward keeps the positions of the pieces that are still to be visited.
+  for at in reverse 0..layout.pieces.size {
+    piece = layout.pieces[at]
+    if piece.family is not none or piece.span.length() >= options.min_length { continue }
+    if best_boundary(layout, at, options, compare) is some(boundary) {
+      layout.dissolve(at, boundary)
+    }
+  }
+}
+
+// Where the sliver's neighbors should meet. It's only shared if neither can take all of it.
+fn best_boundary(
+  layout: Layout,
+  at: Int,
+  options: Options,
+  compare: pure fn(Int, Int) -> F64 fails NotFinite,
+) -> Int? {
+  sliver = layout.pieces[at].span
+  has_before = at > 0
+  has_after = at + 1 < layout.pieces.size
+  var choices = List<(Int, F64)>()
+  for (boundary, is_possible) in [(sliver.end, has_before), (sliver.start, has_after)] {
+    if is_possible and worst_fit(layout, at, boundary, options, compare) is some(fit) {
+      choices.push((boundary, fit))
+    }
+  }
+
+  if choices.max_by(choice => choice.1) is some(choice) { return choice.0 }
+  if not has_before or not has_after { return none }
+  middle = sliver.start + sliver.length() / 2
+  worst_fit(layout, at, middle, options, compare).map(_ => middle)
+}
+
+// Tries a boundary on a copy. Returns the lowest similarity that it would change, or none if some
+// member would no longer be a repeat of its center.
+fn worst_fit(
+  layout: Layout,
+  at: Int,
+  boundary: Int,
+  options: Options,
+  compare: pure fn(Int, Int) -> F64 fails NotFinite,
+) -> F64? {
+  sliver = layout.pieces[at].span
+  var trial = copy layout, worst = F64.infinity()
+  trial.dissolve(at, boundary)
+  for piece in trial.pieces {
+    family = piece.family else continue
+    center = trial.centers[family]
+    if piece.span != center and (piece.span.overlaps(sliver) or center.overlaps(sliver)) {
+      found = try alignment.as_repeats(center, piece.span, options, compare)
+      worst = min(worst, found.similarity)
+    }
+  }
+
+  worst
+}
