@@ -1,5 +1,6 @@
 // Reconciles the streaks into families. The best supported passage goes first, and takes all of its
 // repeats, so later ones only compete for the frames that are left.
+import ./centers
 import ./holds { Holds }
 import ./layout { Layout }
 import ./options { Options }
@@ -37,7 +38,7 @@ pub fn find(
         tried.add(seed)
         whole = search.propose(seed, compare)
         if whole.repeats.is_empty() { continue }
-        proposal = search.narrowed(whole, passages, compare)
+        proposal = search.recentered(search.narrowed(whole, passages, compare), compare)
         layout.add_family(proposal.center, proposal.repeats)
         search.free = layout.free_regions(options.min_length)
       }
@@ -99,4 +100,19 @@ fn is_near(a: Span, b: Span, tolerance: Int) -> Bool {
 // doesn't split all of its other cycles in two.
 fn is_commoner(part: Proposal, whole: Proposal) -> Bool {
   4 * (part.repeats.size + 1) >= 5 * (whole.repeats.size + 1)
+}
+
+// The first passage found may be an odd one, such as the slowest cycle. A more typical member can
+// reach repeats that it couldn't.
+fn Search.recentered(
+  self,
+  take proposal: Proposal,
+  compare: pure fn(Int, Int) -> F64 fails NotFinite,
+) -> Proposal {
+  loop {
+    typical = centers.ranked(proposal.repeats, @options, compare).first() else return proposal
+    other = @propose(typical, compare)
+    if other.repeats.size <= proposal.repeats.size { return proposal }
+    proposal = other
+  }
 }

@@ -1,5 +1,6 @@
 // The answer that callers get, and how it's put together from a layout.
 import ./alignment { Alignment }
+import ./centers
 import ./layout { Layout }
 import ./options { Options }
 import ./span { Span }
@@ -23,6 +24,31 @@ pub data Structure { sections: List<Section>, families: List<Family> }
 // The sections' labels, as in "A B A C B".
 pub fn Structure.form(self) -> Text { @sections.map(section => section.name()).join(" ") }
 
+// The passage that best represents the whole, which is the representative whose repeats cover the
+// most frames. A tie goes to the family that appears first. It's none if nothing comes back.
+pub fn Structure.excerpt(self) -> Span? {
+  claim (result is none) == @families.all(family => family.repeats.is_empty())
+  claim if result is some(excerpt) {
+    any chosen in @families {
+      chosen.representative == excerpt
+        and not chosen.repeats.is_empty()
+        and every other in @families { covered(other) <= covered(chosen) }
+    }
+  }
+
+  best = try @families.max_by(family => family.repeated_frames())
+  if best.repeats.is_empty() { none } else { best.representative }
+}
+
+spec fn covered(family: Family) -> Int { family.repeats.sum(span => span.end - span.start) }
+
+// The representative isn't counted, or any long passage would do well by standing for itself.
+fn Family.repeated_frames(self) -> Int {
+  claim result == covered(self)
+
+  @repeats.sum(span => span.length())
+}
+
 // The label as letters. After Z come AA, AB and so on.
 pub fn Section.name(self) -> Text {
   var name = "", rest = @label + 1
@@ -39,10 +65,16 @@ pub fn of(
   options: Options,
   compare: pure fn(Int, Int) -> F64 fails NotFinite,
 ) -> Structure {
+  // All of a family's other members are repeats of its center, so the one ranked first has that
+  // too.
+  representatives = List.filled_by(layout.centers.size, family => {
+    centers.ranked(layout.members(family), options, compare)[0]
+  })
+
   var sections = List<Section>(), families = List<Family>(), labels = Map<Span, Size>()
   for piece in layout.pieces {
     span = piece.span
-    representative = if piece.family is some(family) { layout.centers[family] } else { span }
+    representative = if piece.family is some(family) { representatives[family] } else { span }
     label = labels.get_or_insert(representative, families.size)
     if label == families.size { families.push(Family { representative, repeats: [] }) }
     if span == families[label].representative {
@@ -51,7 +83,7 @@ pub fn of(
     }
 
     found = alignment.as_repeats(families[label].representative, span, options, compare)
-      else panic("a family's members are repeats of its center")
+      else panic("a family's members are repeats of its representative")
 
     families[label].repeats.push(span)
     sections.push(Section { span, label, alignment: found })

@@ -83,6 +83,30 @@ test "the limit on pace is the caller's" {
   expect found.families[0].repeats == [span(12, 26)]
 }
 
+fn excerpt_of(text: Str) -> Text? {
+  found = refrain.find(text.bytes, Options { threshold: 0.8, min_length: 4 }, same)
+  found.excerpt().map(span => "{span} {text[span.start..span.end]}")
+}
+
+test excerpt_of {
+  ""                                       => none
+  "abcdefghijkl"                           => none
+  "abcdefgWXYZabcdefgWXYZ0123WXYZ"         => "7..11 WXYZ"
+  "abcdefghiWXYZabcdefghiWXYZ0123WXYZ"     => "0..9 abcdefghi"
+  "abcdWXYZabcd0123WXYZ"                   => "0..4 abcd"
+  "abcdeXghij0123abcdYfghij4567abcdefghij" => "28..38 abcdefghij"
+}
+
+test "a family gathers round its middle, and likeness doesn't pass along a chain" {
+  // Each version is within the threshold of the next, and of no other.
+  frames = List.filled_by(40, i => (i % 8, i / 8))
+  found = refrain.find(frames, Options { threshold: -1.0, min_length: 8 }, (a, b) => {
+    -F64(100 * (a.0 - b.0).abs() + (a.1 - b.1).abs())
+  })
+
+  expect found.form() == "A A A B B" and found.excerpt() == span(8, 16)
+}
+
 test "labels go on after Z" {
   names = [0, 25, 26, 27, 701, 702].map(
     label => Section { span: span(0, 1), label, alignment: none }.name()

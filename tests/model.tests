@@ -1,4 +1,4 @@
-// Slow, plain statements of the rules, which share no code with the package.
+// Slow, plain statements of the rules, written apart from the package's code.
 import refrain { Options, Pair, Span, Structure }
 
 pub fn same(a: u8, b: u8) -> F64 {
@@ -65,7 +65,7 @@ pub fn expect_rules<T: Any>(
   found: Structure,
   frames: [T],
   options: Options,
-  similarity: fn(T, T) -> F64,
+  similarity: pure fn(T, T) -> F64,
 ) {
   var next_frame = 0, next_label = 0
   for section in found.sections {
@@ -92,5 +92,36 @@ pub fn expect_rules<T: Any>(
     members = found.sections.filter(section => section.label == label).map(section => section.span)
     expect members.has(family.representative)
     expect family.repeats == members.filter(member => member != family.representative)
+
+    // No member that could stand for the family is closer to the others.
+    chosen = closeness(family.representative, members, frames, options, similarity)
+      else panic("a member isn't a repeat of its representative")
+    for member in members {
+      if closeness(member, members, frames, options, similarity) is some(other) {
+        expect other <= chosen + 1e-9
+      }
+    }
   }
+}
+
+// The sum of the other members' similarities to this one, if they're all repeats of it. This relies
+// on `align`, which is compared with all_paths.
+fn closeness<T: Any>(
+  center: Span,
+  members: [Span],
+  frames: [T],
+  options: Options,
+  similarity: pure fn(T, T) -> F64,
+) -> F64? {
+  var total = 0.0
+  for member in members {
+    if member == center { continue }
+    lengths = [F64(member.end - member.start), F64(center.end - center.start)]
+    if max(lengths[0] / lengths[1], lengths[1] / lengths[0]) > options.max_stretch { return none }
+    found = try refrain.align(frames, center, member, similarity)
+    if found.similarity < options.threshold { return none }
+    total += found.similarity
+  }
+
+  total
 }

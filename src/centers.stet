@@ -1,0 +1,28 @@
+// Chooses the member that stands for a family.
+import ./alignment
+import ./options { Options }
+import ./span { Span }
+import ./table { NotFinite }
+
+// How many of the other members are repeats of this one, and the sum of their similarities to it.
+data Standing { span: Span, repeats: Int = 0, total: F64 = 0.0 }
+
+// Returns the members with the most typical first. Ties keep their order.
+pub fn ranked(
+  members: [Span],
+  options: Options,
+  compare: pure fn(Int, Int) -> F64 fails NotFinite,
+) -> List<Span> {
+  var standings = members.map(span => Standing { span })
+  for later in 0..members.size {
+    for earlier in 0..later {
+      found = alignment.as_repeats(members[earlier], members[later], options, compare) else continue
+      for at in [earlier, later] {
+        standings[at].repeats += 1
+        standings[at].total += found.similarity
+      }
+    }
+  }
+
+  standings.sorted_by(each => (-each.repeats, -each.total)).map(each => each.span)
+}
