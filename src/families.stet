@@ -36,9 +36,9 @@ pub fn find(
     for passage in passages {
       while search.seeds_in(passage).first_where(each => not tried.has(each)) is some(seed) {
         tried.add(seed)
-        whole = search.propose(seed, compare)
+        whole = search.recentered(search.propose(seed, compare), compare)
         if whole.repeats.is_empty() { continue }
-        proposal = search.recentered(search.narrowed(whole, passages, compare), compare)
+        proposal = search.narrowed(whole, passages, compare)
         layout.add_family(proposal.center, proposal.repeats)
         search.free = layout.free_regions(options.min_length)
       }
@@ -74,17 +74,21 @@ fn Search.narrowed(
   passages: [Span],
   compare: pure fn(Int, Int) -> F64 fails NotFinite,
 ) -> Proposal {
-  var tried = List<Span>()
+  var tried = List<Span>(), is_narrowed = false
   for passage in passages {
     inside = passage.intersection(proposal.center) else continue
     part = @seeds_in(inside).first() else continue
     if not divides(part, proposal.center, @options.min_length) { continue }
     if tried.any(other => is_near(other, part, @options.min_length / 2)) { continue }
     narrower = @propose(part, compare)
-    if is_commoner(narrower, proposal) { proposal = narrower } else { tried.push(part) }
+    if is_commoner(narrower, proposal) {
+      (proposal, is_narrowed) = (narrower, true)
+    } else {
+      tried.push(part)
+    }
   }
 
-  proposal
+  if is_narrowed { @recentered(proposal, compare) } else { proposal }
 }
 
 // Whether taking the part out of the whole leaves enough for another section.

@@ -107,6 +107,17 @@ test "a family gathers round its middle, and likeness doesn't pass along a chain
   expect found.form() == "A A A B B" and found.excerpt() == span(8, 16)
 }
 
+test "a passage isn't divided just because its first version is an odd one" {
+  // The outer versions agree only in their first halves, but both agree with the middle one.
+  frames = List.filled_by(48, i => (i % 16, i / 16))
+  found = refrain.find(frames, Options { threshold: -1.0, min_length: 6 }, (a, b) => {
+    drift = if a.0 < 8 { 0.4 } else { 0.9 }
+    -100.0 * F64((a.0 - b.0).abs()) - drift * F64((a.1 - b.1).abs())
+  })
+
+  expect found.form() == "A A A"
+}
+
 test "labels go on after Z" {
   names = [0, 25, 26, 27, 701, 702].map(
     label => Section { span: span(0, 1), label, alignment: none }.name()
