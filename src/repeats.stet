@@ -89,7 +89,7 @@ fn list_reachable(cells: [Cell], visited: [Int], edit reachable: List<Int>) {
   reachable.clear()
   var unlisted = 0
   for at in visited {
-    if not cells[at].best.is_alive() and not cells[at].entering.is_alive() { continue }
+    if not cells[at].best.is_alive() and not cells[at].is_entered() { continue }
     for next in max(at, unlisted)..min(at + 3, cells.size) { reachable.push(next) }
     unlisted = at + 3
   }

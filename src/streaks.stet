@@ -3,7 +3,7 @@ import ./holds { Holds }
 import ./options { Options }
 import ./span { Span }
 import ./table { NotFinite }
-import ./trail { Trail, empty_cell }
+import ./trail { Trail, empty_cell, no_trail }
 
 // The frames of `later` follow those of `earlier`. The two overlap where a passage is repeated
 // several times in a row.
@@ -46,7 +46,23 @@ fn in_block(
     for column in first..columns.end {
       edit cell = cells[column - columns.start]
       gain = trail.gain_of(compare(row, column), options)
-      entering = if diagonal.score > 0.0 { diagonal } else { trail.starting_at(row, column) }
+
+      // Most of the table is like this: no trail comes in, and none is worth starting.
+      if gain <= 0.0 and diagonal.score <= 0.0 and not left.is_entered() and not cell.is_entered() {
+        diagonal = cell.best
+        left = empty_cell
+        cell.best = no_trail
+        continue
+      }
+
+      entering = if diagonal.score > 0.0 {
+        diagonal
+      } else if gain > 0.0 {
+        trail.starting_at(row, column)
+      } else {
+        no_trail
+      }
+
       diagonal = cell.best
       left = trail.advance(entering, gain, left, cell, 1.0, options)
       cell = left

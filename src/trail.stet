@@ -68,3 +68,5 @@ inline fn Trail.extended(
 }
 
 pub fn Trail.is_alive(self) -> Bool { @score > no_trail.score }
+
+pub fn Cell.is_entered(self) -> Bool { @entering.is_alive() }
