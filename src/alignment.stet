@@ -65,7 +65,7 @@ fn follow(
   compare: pure fn(Int, Int) -> F64 fails NotFinite,
 ) -> Alignment {
   trace = best_steps(first, second, compare)
-  var pairs = List<Pair>(), total = 0.0, lowest = F64.infinity()
+  var pairs = List<Pair>(), terms = List<Term>()
   var row = first.length(), column = second.length()
   while row > 0 {
     decreases row
@@ -75,10 +75,8 @@ fn follow(
     for i in reverse row - step.first..row {
       for j in reverse column - step.second..column {
         pair = Pair { first: first.start + i, second: second.start + j }
-        value = compare(pair.first, pair.second)
-        total += weight * value
-        lowest = min(lowest, value)
         pairs.push(pair)
+        terms.push(Term { value: compare(pair.first, pair.second), weight })
       }
     }
 
@@ -87,9 +85,28 @@ fn follow(
   }
 
   pairs.reverse()
+  Alignment { pairs, similarity: mean(terms) }
+}
+
+data Term { value: F64, weight: F64 }
+
+fn mean(terms: [Term]) -> F64 {
+  var total = 0.0, weight = 0.0, lowest = F64.infinity(), highest = -F64.infinity()
+  for term in terms {
+    total += term.weight * term.value
+    weight += term.weight
+    (lowest, highest) = (min(lowest, term.value), max(highest, term.value))
+  }
+
+  // Dividing last keeps a mean such as 8 in 10 exact. Only huge values need dividing first.
+  rounded = if total.is_finite() {
+    total / weight
+  } else {
+    terms.sum(term => term.value * (term.weight / weight))
+  }
 
   // Rounding could otherwise fail a repeat whose every pair is exactly at the threshold.
-  Alignment { pairs, similarity: max(total / F64(first.length() + second.length()), lowest) }
+  min(max(rounded, lowest), highest)
 }
 
 // A cell is a count of the frames used from each passage. Each step's weights add up to the frames

@@ -17,12 +17,18 @@ test "a passage isn't aligned with itself, or with one that overlaps it" {
   expect align("aaaaaa".bytes, span(0, 3), span(each(0..3), 4), same) is none
 }
 
-test "rounding doesn't pull a mean below all of its terms" {
+test "rounding doesn't move the mean of equal terms" {
   length = each(1..30)
   level = each(0.1, 0.7, 0.8)
   frames = List.filled(2 * length, 0)
   found = try align(frames, span(0, length), span(length, 2 * length), (_, _) => level)
-  expect found.similarity >= level
+  expect found.similarity == level
+}
+
+test "a mean doesn't overflow" {
+  huge = F64.max_value()
+  frames = [-huge, huge, 0.0, 0.0]
+  expect (try align(frames, span(0, 2), span(2, 4), (a, _) => a)).similarity == 0.0
 }
 
 test "a similarity that isn't finite is reported" {

@@ -157,3 +157,27 @@ test "the rules hold for any table" (seed: u16, min_length: ShortLength) {
   found = refrain.find(frames, options, (a, b) => table[a * size + b])
   expect_rules(found, frames, options, (a, b) => table[a * size + b])
 }
+
+test "the largest floats can stand for always and never" {
+  frames = "abcdeVWXYZabcde01234VWXYZ".bytes
+  options = Options { threshold: 0.5, min_length: 4 }
+  (alike, unlike) = (each(1.0, F64.max_value()), each(0.0, -F64.max_value()))
+  found = refrain.find(frames, options, (a, b) => if a == b { alike } else { unlike })
+  expect found.families.count(family => not family.repeats.is_empty()) == 2
+}
+
+test "no finite similarity or threshold causes a panic" (
+  drawn: [F64; 5],
+  seed: u16,
+  min_length: ShortLength,
+) {
+  levels =
+    drawn.map(level => if level.is_finite() { level } else { F64.max_value() }) + [-F64.max_value()]
+  var rng = random.new(seed)
+  frames = List.filled_by(40, _ => rng.below(6))
+  options = Options { threshold: levels[rng.below(6)], min_length }
+  found = refrain.find(frames, options, (a, b) => levels[(a - b).abs()])
+  for section in found.sections {
+    if section.alignment is some(alignment) { expect alignment.similarity.is_finite() }
+  }
+}
