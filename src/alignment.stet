@@ -32,6 +32,12 @@ pub fn as_repeats(
   options: Options,
   compare: pure fn(Int, Int) -> F64 fails NotFinite,
 ) -> Alignment? {
+  claim if succeeds and result is some(found) {
+    not first.overlaps(second)
+      and options.allows_pace(first, second)
+      and found.similarity >= options.threshold
+  }
+
   if not options.allows_pace(first, second) { return none }
   found = try best(first, second, compare)
   if found.similarity >= options.threshold { found } else { none }

@@ -65,6 +65,11 @@ pub fn of(
   options: Options,
   compare: pure fn(Int, Int) -> F64 fails NotFinite,
 ) -> Structure {
+  claim if succeeds { covers(result.sections, layout.size) }
+  claim if succeeds {
+    every section in result.sections { belongs(section, result.families, options) }
+  }
+
   // All of a family's other members are repeats of its center, so the one ranked first has that
   // too.
   representatives = List.filled_by(layout.centers.size, family => {
@@ -72,7 +77,10 @@ pub fn of(
   })
 
   var sections = List<Section>(), families = List<Family>(), labels = Map<Span, Size>()
-  for piece in layout.pieces {
+  for at, piece in layout.pieces {
+    invariant sections.size == at and every i in 0..at { sections[i].span == layout.pieces[i].span }
+    invariant every section in sections { belongs(section, families, options) }
+
     span = piece.span
     representative = if piece.family is some(family) { representatives[family] } else { span }
     label = labels.get_or_insert(representative, families.size)
@@ -90,4 +98,23 @@ pub fn of(
   }
 
   Structure { sections, families }
+}
+
+// The first section starts at 0, each other starts where the one before it ends, and the last ends
+// with the sequence. No span is empty.
+pub spec fn covers(sections: [Section], size: Int) -> Bool {
+  if sections.is_empty() { return size == 0 }
+  sections[0].span.start == 0
+    and sections[sections.size - 1].span.end == size
+    and every i in 1..sections.size { sections[i - 1].span.end == sections[i].span.start }
+}
+
+// The section is its label's representative, or lies apart from it and is a repeat of it.
+pub spec fn belongs(section: Section, families: [Family], options: Options) -> Bool {
+  if section.label >= families.size { return false }
+  (span, representative) = (section.span, families[section.label].representative)
+  found = section.alignment else return span == representative
+  (span.end <= representative.start or representative.end <= span.start)
+    and found.similarity >= options.threshold
+    and options.allows_pace(representative, span)
 }
