@@ -1,0 +1,58 @@
+// Plants a form in smooth, noisy vectors whose pace varies, as features from a recording would be.
+import random
+import refrain { Options }
+import ./model { expect_rules }
+
+const dimensions = 12
+const frames_per_key = 4
+
+fn normalized(vector: [F64]) -> List<F64> {
+  length = dot(vector, vector).sqrt()
+  vector.map(x => x / length)
+}
+
+fn dot(a: [F64], b: [F64]) -> F64 {
+  var total = 0.0
+  for i, x in a { total += x * b[i] }
+  total
+}
+
+fn random_direction(edit rng: random.Rng) -> List<F64> {
+  normalized(List.filled_by(dimensions, _ => rng.normal()))
+}
+
+// Glides through the keys, at a pace that's drawn for this performance and changes during it.
+fn perform(keys: [List<F64>], edit rng: random.Rng) -> List<List<F64>> {
+  length = keys.size * frames_per_key * rng.between(88, 115) / 100
+  bend = (rng.float() - 0.5) * 0.3
+  List.filled_by(length, frame => {
+    progress = (F64(frame) + 0.5) / F64(length)
+    position = (progress + bend * progress * (1.0 - progress)) * F64(keys.size - 1)
+    key = position.floor().to_int() else panic("the position is finite")
+    blend = position - F64(key)
+    noise = random_direction(edit rng)
+    normalized(List.filled_by(dimensions, i => {
+      keys[key][i] * (1.0 - blend) + keys[key + 1][i] * blend + 0.2 * noise[i]
+    }))
+  })
+}
+
+test "a form is recovered through noise and changes of pace" {
+  set_time_limit(120s)
+  form = each("ABACB", "ABCBCDCE", "AABA", "ABABCB", "AAAAAAAA", "ABCADC", "ABACABA")
+  var rng = random.new(each(0..4)), frames = List<List<F64>>(), ends = List<Int>()
+  parts = List.filled_by(5, _ => {
+    List.filled_by(rng.between(9, 16), _ => random_direction(edit rng))
+  })
+
+  for letter in form.bytes {
+    frames.append(perform(parts[letter - 'A'], edit rng))
+    ends.push(frames.size)
+  }
+
+  options = Options { threshold: 0.75, min_length: 16 }
+  found = refrain.find(frames, options, (a, b) => dot(a, b))
+  expect_rules(found, frames, options, (a, b) => dot(a, b))
+  expect found.form().replace(" ", "") == form
+  for at, section in found.sections { expect (section.span.end - ends[at]).abs() <= 3 }
+}
