@@ -181,3 +181,25 @@ test "no finite similarity or threshold causes a panic" (
     if section.alignment is some(alignment) { expect alignment.similarity.is_finite() }
   }
 }
+
+// The rules alone would let the package find nothing.
+test "no exact repeat is left among the sections that are said not to come back" (
+  seed: u16,
+  min_length: ShortLength,
+) {
+  // No letter follows itself, so there are no holds.
+  var rng = random.new(seed), frames: List<u8> = [0]
+  letters = rng.between(3, 6)
+  for at in 0..rng.below(80) {
+    frames.push(u8((frames[at] + rng.between(1, letters - 1)) % letters))
+  }
+
+  found = refrain.find(frames, Options { threshold: 1.0, min_length }, same)
+
+  var first_seen = Map<List<u8>, Int>()
+  for family in found.families.filter(each => each.repeats.is_empty()) {
+    for start in family.representative.start..=family.representative.end - min_length {
+      expect start - first_seen.get_or_insert(frames[start..start + min_length], start) < min_length
+    }
+  }
+}
