@@ -17,3 +17,21 @@
    pace.
 5. The excerpt is a passage that really comes back, and no other family's repeats cover more frames.
 6. A similarity that isn't a finite number is reported, and never turned into a form.
+
+## Other rules
+- The similarity function gets the earlier frame first, and is never asked about a frame and itself.
+  So a representative isn't tested against itself.
+- A difference of `min_length` frames in a row ends a repeat, even if the mean would still pass.
+- Parts that only ever occur together are one section, so verse, refrain, verse, refrain is A A.
+- A passage is divided where a part of it occurs at least a quarter more often than the whole, if
+  that leaves a rest of at least `min_length`.
+- Cycles that follow each other directly are cut at the point where their repetition is first seen.
+  Cycles shorter than `min_length` are grouped.
+- A steady stretch matches only other whole steady stretches, within `max_stretch` of its length.
+- Neighboring passages that never come back are one section.
+- Fewer than `min_length` frames beside a repeat join a neighboring section. They stay a section of
+  their own if that would take a family outside the threshold or `max_stretch`.
+- Labels go by first appearance, and AA follows Z. A tie for representative or excerpt goes to the
+  one that appears first.
+- An empty sequence has no sections.
+- Options outside their ranges, and spans past the end of the frames, are the caller's bug, and panic.

@@ -1,3 +1,89 @@
 # refrain
 
-Finds the verses and refrains of one long sequence, from its similarity to itself.
+Finds the verses and refrains of one long sequence, such as a song, an exercise session or a
+machine's cycles. You pass frames of any type, and a function that says how alike two of them are.
+You get back a form such as A B A C B, the alignment between repeats, and the excerpt that best
+represents the whole.
+
+Add it with `stet add PATH_TO_THIS_FOLDER local/refrain`, and then:
+
+```stet
+import local/refrain { Options }
+
+fn same_letter(a: u8, b: u8) -> F64 { if a == b { 1.0 } else { 0.0 } }
+
+fn main() {
+  // The second verse is slower than the first, and has a wrong letter.
+  text = "abcdefghij" + "VWXYZ" + "abbcde?ghhij" + "01234" + "VWXYZ"
+  song = refrain.find(text.bytes, Options { threshold: 0.8, min_length: 4 }, same_letter)
+  Console.print(song.form())  // A B A C B
+
+  if song.excerpt() is some(excerpt) {
+    Console.print(text[excerpt.start..excerpt.end])  // abcdefghij
+  }
+
+  if song.sections[2].alignment is some(alignment) {
+    Console.print("{alignment.pairs.first_items(3).map(pair => (pair.first, pair.second))}")
+    // [(0, 15), (1, 16), (1, 17)]
+  }
+}
+```
+
+demo/main.stet does the same for a tune. Build it with `stet build demo/main.stet -o tmp/demo`.
+
+## Using it
+
+`find(frames, options, similarity)` returns a `Structure`. The similarity can be on any scale where
+higher is more alike, such as a cosine or a negated distance. If it returns NaN or an infinity, the
+call fails with `NotFinite`, which names the two frames.
+
+| Option | What it means | How to choose it |
+|-|-|-|
+| `threshold` | The lowest mean similarity that counts as a repeat | About halfway between what matching frames score and what unrelated ones do |
+| `min_length` | The fewest frames in a repeated section | About half of the shortest section that you expect. Much less, and chance likenesses become sections |
+| `max_stretch` | How many times as long as its representative a repeat may be, or the reverse | From 1 to 2. The default is 1.5 |
+
+| In a `Structure` | What it holds |
+|-|-|
+| `form()` | The labels as text. Each section that never comes back has a letter of its own |
+| `sections` | In order, each with its `span` of frames, its `label`, and its `alignment` to the label's representative, which is none for the representative itself |
+| `families[label]` | The `representative`, which is the member that's closest to the others, and its `repeats` |
+| `excerpt()` | The representative whose repeats cover the most frames, or none if nothing comes back |
+
+An alignment lists the `pairs` of frames that correspond. Its `similarity` is the mean, over the
+frames of both passages, of each frame's similarity to its partners. To line up two repeats with each
+other, or any two passages, call `align(frames, first, second, similarity)`.
+
+## How it works
+
+It looks for diagonal streaks in the table that compares every frame with every other, letting them
+bend where the pace changes. The passage with the strongest streak then takes all of its repeats as
+a family, unless a part of it also comes back alone, which goes first. That goes on among the frames
+that are left. The search is greedy, so it can miss or break up a repeat that only just meets the
+threshold. NOTES.md has the finer rules.
+
+Time grows with the square of the length. With a cheap similarity function, 5,000 frames take
+about a second at most. 20,000 take 2 to 4 seconds if they're like a song, and up to 15 if most of
+the table matches. The table isn't stored, so some pairs of frames are compared more than once.
+
+## What's proved
+
+For every call of `find` that returns:
+- The sections cover the frames exactly, in order, with no gap, overlap or empty section.
+- The excerpt is the representative of a family that has repeats, and no family's repeats cover more
+  frames. It's none only if no family has any.
+
+`align` is also proved never to return an alignment for passages that overlap.
+
+**Checked on every call:** each section either is its label's representative, or lies apart from it,
+is within `max_stretch` of it, and has an alignment whose reported similarity meets the threshold.
+It's proved that `find` returns nothing else. A bug in the search would panic instead.
+
+**Only tested:**
+- An alignment pairs every frame in order, its similarity is that of its pairs, and no other scores
+  higher. The tests compare it with every possible path between short passages.
+- A family lists exactly the sections with its label, and its representative is the most typical.
+- The repeats are found. The tests recover every form of up to seven sections and four labels whose
+  parts can be told apart, forms under noise and changes of pace, and sequences of 12,000 frames.
+- A steady stretch or a slow drift isn't a repeat of itself.
+- A similarity that isn't finite is reported, and no finite one causes a panic.
