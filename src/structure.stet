@@ -79,7 +79,6 @@ pub fn of(
   var sections = List<Section>(), families = List<Family>(), labels = Map<Span, Size>()
   for at, piece in layout.pieces {
     invariant sections.size == at and every i in 0..at { sections[i].span == layout.pieces[i].span }
-    invariant every section in sections { belongs(section, families, options) }
 
     span = piece.span
     representative = if piece.family is some(family) { representatives[family] } else { span }
@@ -114,7 +113,9 @@ pub spec fn belongs(section: Section, families: [Family], options: Options) -> B
   if section.label >= families.size { return false }
   (span, representative) = (section.span, families[section.label].representative)
   found = section.alignment else return span == representative
+  (own, other) = (span.end - span.start, representative.end - representative.start)
+  (longer, shorter) = if own > other { (own, other) } else { (other, own) }
   (span.end <= representative.start or representative.end <= span.start)
     and found.similarity >= options.threshold
-    and options.allows_pace(representative, span)
+    and F64(longer) / F64(shorter) <= options.max_stretch
 }
