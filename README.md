@@ -63,8 +63,9 @@ that are left. The search is greedy, so it can miss or break up a repeat that on
 threshold. NOTES.md has the finer rules.
 
 Time grows with the square of the length. With a cheap similarity function, 5,000 frames take
-about a second at most. 20,000 take 2 to 4 seconds if they're like a song, and up to 15 if most of
-the table matches. The table isn't stored, so some pairs of frames are compared more than once.
+about a second at most. 20,000 take 1 to 4 seconds if they're like a song, and about 15 if much of
+the table matches. A song of 100,000 took about 35 seconds and 20 MB. The table isn't stored, so some
+pairs of frames are compared more than once.
 
 ## What's proved
 
@@ -73,7 +74,8 @@ For every call of `find` that returns:
 - The excerpt is the representative of a family that has repeats, and no family's repeats cover more
   frames. It's none only if no family has any.
 
-`align` is also proved never to return an alignment for passages that overlap.
+`align` is also proved never to return an alignment for passages that overlap. The proofs are checked
+for frames of Int.
 
 **Checked on every call:** each section either is its label's representative, or lies apart from it,
 is within `max_stretch` of it, and has an alignment whose reported similarity meets the threshold.

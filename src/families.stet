@@ -31,7 +31,7 @@ pub fn find(
   // A strong streak can hide a weak one beside it, so what's left free is searched again.
   loop {
     count = layout.centers.size
-    passages = streaks.passages(streaks.find(search.free, search.holds, options, compare))
+    passages = streaks.passages(search.free, search.holds, options, compare)
     var tried = Set<Span>()
     for passage in passages {
       while search.seeds_in(passage).first_where(each => not tried.has(each)) is some(seed) {

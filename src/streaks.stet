@@ -3,36 +3,61 @@ import ./holds { Holds }
 import ./options { Options }
 import ./span { Span }
 import ./table { NotFinite }
-import ./trail { Trail, empty_cell, no_trail }
+import ./trail { Cell, Trail, empty_cell, no_trail }
 
 // The frames of `later` follow those of `earlier`. The two overlap where a passage is repeated
 // several times in a row.
-pub data Streak { earlier: Span, later: Span, score: F64 }
+data Streak { earlier: Span, later: Span, score: F64 }
 
-// Returns the streaks whose passages each lie in one of the regions, which have to be in order.
-pub fn find(
+// Short streaks can be nearly as many as the table's cells, so those that have ended are passed on
+// after this many rows.
+const rows_per_batch = 64
+
+// Returns the passages that the streaks show to be repeated, with the best supported first.
+pub fn passages(
   regions: [Span],
   holds: Holds,
   options: Options,
   compare: pure fn(Int, Int) -> F64 fails NotFinite,
-) -> List<Streak> {
-  var streaks = List<Streak>()
-  for at, rows in regions {
-    for columns in regions[at..] {
-      streaks.append(in_block(rows, columns, holds, options, compare))
+) -> List<Span> {
+  var support = Map<Span, F64>()
+  visit_all(regions, holds, options, compare, streak => {
+    // If the two sides overlap, the passage is one period, from either end.
+    (earlier, later) = (streak.earlier, streak.later)
+    first = Span { start: earlier.start, end: min(earlier.end, later.start) }
+    last = Span { start: max(later.start, earlier.end), end: later.end }
+    for passage in [first, last] {
+      edit best = support.get_or_insert(passage, streak.score)
+      best = max(best, streak.score)
     }
-  }
+  })
 
-  streaks
+  support.entry_list()
+    .sorted_by(entry => (-entry.value, entry.key.start, -entry.key.end))
+    .map(entry => entry.key)
 }
 
-fn in_block(
+// Visits the streaks whose sides each lie in one of the regions, which have to be in order.
+fn visit_all(
+  regions: [Span],
+  holds: Holds,
+  options: Options,
+  compare: pure fn(Int, Int) -> F64 fails NotFinite,
+  visit: fn(Streak),
+) {
+  for at, rows in regions {
+    for columns in regions[at..] { visit_block(rows, columns, holds, options, compare, visit) }
+  }
+}
+
+fn visit_block(
   rows: Span,
   columns: Span,
   holds: Holds,
   options: Options,
   compare: pure fn(Int, Int) -> F64 fails NotFinite,
-) -> List<Streak> {
+  visit: fn(Streak),
+) {
   var by_start = Map<(Int, Int), Streak>()
   var cells = List.filled(columns.length(), empty_cell)
   for row in rows.start..rows.end {
@@ -68,9 +93,29 @@ fn in_block(
       cell = left
       if gain > 0.0 { offer(edit by_start, left.best, row, column, options) }
     }
+
+    if row % rows_per_batch == 0 {
+      visit_ended(edit by_start, cells[first - columns.start..], visit)
+    }
   }
 
-  by_start.values()
+  visit_ended(edit by_start, [], visit)
+}
+
+// Removes and visits the streaks that no trail in the latest row can extend.
+fn visit_ended(edit by_start: Map<(Int, Int), Streak>, cells: [Cell], visit: fn(Streak)) {
+  var live = Set<(Int, Int)>()
+  for cell in cells {
+    for path in [cell.entering, cell.best] {
+      if path.is_alive() { live.add((path.start_row, path.start_column)) }
+    }
+  }
+
+  for start, streak in by_start {
+    if not live.has(start) { visit(streak) }
+  }
+
+  by_start.retain((start, _) => live.has(start))
 }
 
 // Many trails fan out from each start. Its streak is the best of those that are long enough.
@@ -91,20 +136,4 @@ inline fn offer(
 
   edit best = by_start.get_or_insert((path.start_row, path.start_column), streak)
   if streak.score > best.score { best = streak }
-}
-
-// Returns the passages that the streaks show to be repeated, with the best supported first.
-pub fn passages(streaks: [Streak]) -> List<Span> {
-  var support = Map<Span, F64>()
-  for Streak { earlier, later, score } in streaks {
-    // If the two sides overlap, the passage is one period, from either end.
-    first = Span { start: earlier.start, end: min(earlier.end, later.start) }
-    last = Span { start: max(later.start, earlier.end), end: later.end }
-    for passage in [first, last] {
-      edit best = support.get_or_insert(passage, score)
-      best = max(best, score)
-    }
-  }
-
-  support.entry_list().sorted_by(entry => (-entry.value, entry.key.start)).map(entry => entry.key)
 }

@@ -1,15 +1,20 @@
-fn streaks_of(text: Str, threshold: F64 = 0.7) -> List<Streak> {
-  options = Options { threshold, min_length: 4 }
-  find(
-    [Span { start: 0, end: text.size }],
-    holds.find(text.size, threshold, (i, j) => F64(Int(text[i] == text[j]))),
-    options,
-    (i, j) => F64(Int(text[i] == text[j])),
-  )
+fn same_at(text: Str, i: Int, j: Int) -> F64 { F64(Int(text[i] == text[j])) }
+
+fn holds_in(text: Str, threshold: F64) -> Holds {
+  holds.find(text.size, threshold, (i, j) => same_at(text, i, j))
 }
 
 fn sides(text: Str, threshold: F64 = 0.7) -> List<Text> {
-  streaks_of(text, threshold).map(streak => "{streak.earlier} {streak.later}")
+  var found = List<Text>()
+  visit_all(
+    [Span { start: 0, end: text.size }],
+    holds_in(text, threshold),
+    Options { threshold, min_length: 4 },
+    (i, j) => same_at(text, i, j),
+    streak => found.push("{streak.earlier} {streak.later}"),
+  )
+
+  found
 }
 
 test sides {
@@ -27,5 +32,19 @@ test "a difference as long as a section breaks a streak, even under a low thresh
 }
 
 test "a passage that's repeated in a row is cut to one period" {
-  expect passages(streaks_of("abcdeabcdeabcde")).map(span => "{span}") == ["0..5", "10..15"]
+  text = "abcdeabcdeabcde"
+  options = Options { threshold: 0.7, min_length: 4 }
+  found = passages(
+    [Span { start: 0, end: 15 }],
+    holds_in(text, 0.7),
+    options,
+    (i, j) => same_at(text, i, j),
+  )
+  expect found.map(span => "{span}") == ["0..5", "10..15"]
+}
+
+test "a streak that spans two batches is visited once, whole" {
+  var verse = ""
+  for code in 33..123 { verse.push_char(Char(u8(code))) }
+  expect sides(verse + verse) == ["0..90 90..180"]
 }
