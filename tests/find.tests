@@ -43,6 +43,48 @@ test "a cycle that's cut short doesn't split the others" {
   expect outline("abcdefgh".repeat(5) + "abcd") == "A:abcdefgh ".repeat(5) + "B:abcd"
 }
 
+// Expects the form, and that its sections are the words of the song.
+fn expect_form(song: Str, form: Str, min_length: Size = 4, threshold: F64 = 0.8) {
+  names = form.words().list()
+  words = song.words().list()
+  expect outline(words.join(""), min_length, threshold)
+    == List.filled_by(words.size, at => "{names[at]}:{words[at]}").join(" ")
+}
+
+const double_chorus = "abcdefxy MNOPQRST abcdefxy MNOPQRST 012345xy MNOPQRST MNOPQRST"
+
+test "a chorus that comes back without the others' lead-in keeps their label" {
+  expect_form(double_chorus, "A B A B C B B", threshold: each(0.8, 1.0))
+  expect excerpt_of(double_chorus.replace(" ", "")) == "8..16 MNOPQRST"
+}
+
+test "a chorus that comes back without the others' tail keeps their label" {
+  song = "MNOPQRST xyabcdef MNOPQRST xyabcdef MNOPQRST xy012345 MNOPQRST"
+  expect_form(song, "A B A B A C A")
+  expect excerpt_of(song.replace(" ", "")) == "0..8 MNOPQRST"
+}
+
+test "a varied chorus needs no lead-in either" {
+  song = "abcdefxy MNOPQRST abcdefxy MNOPQRST 012345xy MNOPQRST MNOP?RST"
+  expect_form(song, "A B A B C B B", min_length: 5)
+  found = refrain.find(song.replace(" ", "").bytes, Options { threshold: 0.8, min_length: 5 }, same)
+  expect found.sections[6].alignment?.similarity == 0.875
+}
+
+test "a lead-in of held notes goes to the section before it" {
+  held = double_chorus.char_list().map(note => "{note}".repeat(4)).join("")
+  expect_form(held, "A B A B C B B", min_length: 16, threshold: 0.9)
+}
+
+test "a machine's last cycle needs no pause after it" {
+  sections = outline("abcdefgh..abcdefgh..abcdefgh..abcdefgh")
+  expect sections.replace(".", "") == "A:abcdefgh A:abcdefgh A:abcdefgh A:abcdefgh"
+}
+
+test "a chorus that never comes without its lead-in keeps it" {
+  expect_form("abcdef xyMNOPQRST abcdef xyMNOPQRST 012345 xyMNOPQRST", "A B A B C B")
+}
+
 test "a few stray frames join a neighbor" {
   expect outline("abcdefghij-abcdefghij=abcdefghij+").split(' ').count() == 3
   expect outline("-abcdefghijWXYZabcdefghij") == "A:-abcdefghij B:WXYZ A:abcdefghij"
