@@ -85,6 +85,72 @@ test "a chorus that never comes without its lead-in keeps it" {
   expect_form("abcdef xyMNOPQRST abcdef xyMNOPQRST 012345 xyMNOPQRST", "A B A B C B")
 }
 
+test "choruses without the lead-in aren't a family apart" {
+  expect_form("{double_chorus} MNOPQRST", "A B A B C B B B", threshold: each(0.8, 1.0))
+  expect_form(
+    "abcdefxy MNOPQRST abcdefxy MNOPQRST 012345xy MNOPQRST MNOPQRST ghij MNOPQRST ghij",
+    "A B A B C B B D B D",
+  )
+}
+
+test "a lead-in doesn't keep a chorus joined to its many verses" {
+  song = "abcdefxy MNOPQRST ".repeat(5) + "012345xy MNOPQRST MNOPQRST"
+  expect_form(song, "A B ".repeat(5) + "C B B")
+}
+
+test "a chorus isn't divided at the wrong note of a return that lacks its lead-in" {
+  last = each("M?OPQRST", "MN?PQRST", "MNO?QRST", "MNOP?RST", "MNOPQ?ST", "MNOPQR?T", "MNOPQRS?")
+  expect_form("abcdefxy MNOPQRST abcdefxy MNOPQRST 012345xy MNOPQRST {last}", "A B A B C B B")
+}
+
+test "a bridge that's a little like the verse doesn't keep the chorus joined to the verse" {
+  song = "ddlakhhllbde gfekcfbcfflil ddlakhhllbde gfekcfbcfflil ckfhaaldideh gfekcfbcfflil"
+  expect_form(song, "A B A B C B", min_length: 6)
+}
+
+test "a chorus that's always played twice is still two sections" {
+  song = "MNOPQRST MNOPQRST xabcdefg ".repeat(2) + "MNOPQRST MNOPQRST x0123456 MNOPQRST MNOPQRST"
+  expect_form(song, "A A B A A B A A C A A", threshold: 1.0)
+}
+
+test "a return is parted from a verse that only matches once it has its margin" {
+  song = "JKlmnopqrstI abcdefghijk abcdefghijk JKuvwxyz01I abcdefghijk JKlmnopqrstI abcdefghijk abcdefghijk JKABCDEFGHI"
+  expect_form(song, "A B B C B A B B D", threshold: 0.85)
+}
+
+test "a member that only just matches doesn't stop the others from being trimmed" {
+  song = "abcdefgh DEqrstuvwx CabcdefghDEyz012345CabcdefghDEijklmnopCabcdefghDEijklmnopCabcdefgh"
+  sections = outline(song.replace(" ", ""), min_length: 3, threshold: 0.9)
+  expect sections.starts_with("A:abcdefgh ") and sections.ends_with(" A:Cabcdefgh")
+}
+
+test "two choruses can share one lead-in" {
+  song =
+    "abcdefxy MNOPQRST ".repeat(2) + "abcdefxy GHIJKL ".repeat(2) + "012345xy MNOPQRST MNOPQRST"
+  expect_form(song, "A B A B A C A C D B B", threshold: each(0.85, 1.0))
+}
+
+test "a chorus can end as its lead-in does" {
+  song = "abcdefxT MNOPQRST abcdefxT MNOPQRST 012345xT MNOPQRST MNOPQRST"
+  expect_form(song, "A B A B C B B", threshold: each(0.9, 1.0))
+}
+
+test "a chorus can start as its tail does" {
+  song = "MNOPQRST MNOPQRST Myabcdef MNOPQRST Myabcdef MNOPQRST My012345"
+  expect_form(song, "A A B A B A C", threshold: each(0.9, 1.0))
+}
+
+test "a return stays apart if no neighbor can take the frames that it lacks" {
+  expect_form("abcdefgh.. abcdefgh.. abcdefgh.. abcdefgh", "A A A B", threshold: 1.0)
+  expect_form("abcdefgh ".repeat(5) + "abcde", "A A A A A B")
+}
+
+test "a return that lacks a little doesn't let in one that lacks a section's worth" {
+  verses = "ABCD EFGH IJKL MNOP QRST UVWX 0123 4567 89+-".words().list()
+  song = verses.map(verse => "{verse}abc defghijkl").join(" ") + " <=>? defghijkl #$%&ghijkl"
+  expect_form(song, "A B C B D B E B F B G B H B I B J B K B L", threshold: 1.0)
+}
+
 test "a few stray frames join a neighbor" {
   expect outline("abcdefghij-abcdefghij=abcdefghij+").split(' ').count() == 3
   expect outline("-abcdefghijWXYZabcdefghij") == "A:-abcdefghij B:WXYZ A:abcdefghij"
