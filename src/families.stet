@@ -1,13 +1,17 @@
 // Reconciles the streaks into families. The best supported passage goes first, and takes all of its
 // repeats, so later ones only compete for the frames that are left.
+import ./alignment
 import ./centers
 import ./holds { Holds }
 import ./layout { Layout }
+import ./margins
 import ./options { Options }
 import ./repeats
-import ./span { Span }
+import ./returns { Reading }
+import ./span { Span, common }
 import ./streaks
 import ./table { NotFinite }
+import ./trail
 
 // What one family is chosen from.
 type Search { free: List<Span>, holds: Holds, options: Options }
@@ -45,6 +49,8 @@ pub fn find(
     }
 
     if layout.centers.size == count { return layout }
+    margins.trim(edit layout, count, search.holds, options, compare)
+    search.free = layout.free_regions(options.min_length)
   }
 }
 
@@ -79,11 +85,13 @@ fn Search.narrowed(
     inside = passage.intersection(proposal.center) else continue
     part = @seeds_in(inside).first() else continue
     if not divides(part, proposal.center, @options.min_length) { continue }
-    if tried.any(other => is_near(other, part, @options.min_length / 2)) { continue }
+    if tried.any(other => other.is_near(part, @options.min_length / 2)) { continue }
     narrower = @propose(part, compare)
-    if is_commoner(narrower, proposal) {
+    if @is_commoner(narrower, proposal, compare) {
       (proposal, is_narrowed) = (narrower, true)
-    } else {
+    } else if narrower.repeats.size <= proposal.repeats.size {
+      // A part that's a little commoner rules out nothing, since without its lead-in it may be
+      // enough.
       tried.push(part)
     }
   }
@@ -96,14 +104,54 @@ fn divides(part: Span, whole: Span, min_length: Int) -> Bool {
   whole.contains(part) and whole.without(part).any(rest => rest.length() >= min_length)
 }
 
-fn is_near(a: Span, b: Span, tolerance: Int) -> Bool {
-  (a.start - b.start).abs() <= tolerance and (a.end - b.end).abs() <= tolerance
-}
-
 // It takes a quarter more occurrences, so that a recording that stops partway through one cycle
 // doesn't split all of its other cycles in two.
-fn is_commoner(part: Proposal, whole: Proposal) -> Bool {
-  4 * (part.repeats.size + 1) >= 5 * (whole.repeats.size + 1)
+fn Search.is_commoner(
+  self,
+  part: Proposal,
+  whole: Proposal,
+  compare: pure fn(Int, Int) -> F64 fails NotFinite,
+) -> Bool {
+  is_quarter_more(part.repeats.size + 1, whole) and not @is_explained(part, whole, compare)
+}
+
+fn is_quarter_more(count: Int, whole: Proposal) -> Bool {
+  4 * count >= 5 * (whole.repeats.size + 1)
+}
+
+// Whether the part is only commoner because of varied returns of the whole that lack its margins.
+// Dividing the whole would then cut it at their flaws.
+fn Search.is_explained(
+  self,
+  part: Proposal,
+  whole: Proposal,
+  compare: pure fn(Int, Int) -> F64 fails NotFinite,
+) -> Bool {
+  members = whole.repeats + [whole.center]
+  extras = part.repeats.filter(span => not members.any(member => member.has(span.middle())))
+  if is_quarter_more(part.repeats.size + 1 - extras.size, whole) { return false }
+  extras.all(extra => {
+    window = @holds.around(extra, whole.center.length())
+    regions = common([window], @free).flat_map(region => region.without_all(members))
+    returns.find(whole.center, regions, @holds, @options, compare).any(found => {
+      reading =
+        found.readings.first_where(each => found.region.contains(each.span)) else return false
+      reading.span.has(extra.middle()) and @matches_outside(reading, part.center, compare)
+    })
+  })
+}
+
+// A long part can carry an unrelated rest over the threshold, so the rest needs few flaws itself.
+fn Search.matches_outside(
+  self,
+  reading: Reading,
+  part: Span,
+  compare: pure fn(Int, Int) -> F64 fails NotFinite,
+) -> Bool {
+  found = alignment.best(reading.core, reading.span, compare) else return false
+  rest = found.pairs.filter(pair => not part.has(pair.first))
+  flaws = rest.count(pair => not trail.is_match(compare(pair.first, pair.second), @options))
+  2 * flaws <= min(rest.size, @options.min_length - 1)
 }
 
 // The first passage found may be an odd one, such as the slowest cycle. A more typical member can

@@ -26,6 +26,8 @@ pub fn find(
   Holds { of_frame }
 }
 
+pub fn Holds.size(self) -> Size { @of_frame.size }
+
 pub fn Holds.at(self, frame: Int) -> Span { @of_frame[frame] }
 
 pub fn Holds.is_steady(self, span: Span) -> Bool { @at(span.start).contains(span) }
@@ -33,4 +35,9 @@ pub fn Holds.is_steady(self, span: Span) -> Bool { @at(span.start).contains(span
 // Moves both ends outward, so that neither cuts a hold.
 pub fn Holds.widened(self, span: Span) -> Span {
   Span { start: @at(span.start).start, end: @at(span.end - 1).end }
+}
+
+// The span with some frames on either side, as far as the sequence has them, and no hold cut.
+pub fn Holds.around(self, span: Span, frames: Size) -> Span {
+  @widened(Span { start: max(span.start - frames, 0), end: min(span.end + frames, @size()) })
 }

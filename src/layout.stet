@@ -1,5 +1,5 @@
 // The sequence, divided into pieces. It starts as one free piece, from which families are cut.
-import ./span { Span }
+import ./span { Span, joined }
 
 // A piece with no family is free.
 pub data Piece { span: Span, family: Size? = none }
@@ -26,6 +26,10 @@ pub fn Layout.new(size: Size) -> Layout {
   Layout { size, pieces: [Piece { span: Span { start: 0, end: size } }] }
 }
 
+pub fn Layout.piece_at(self, frame: Size) -> Piece {
+  @pieces[@pieces.partition_point(piece => piece.span.end <= frame)]
+}
+
 pub fn Layout.members(self, family: Size?) -> List<Span> {
   @pieces.filter(piece => piece.family == family).map(piece => piece.span)
 }
@@ -34,14 +38,50 @@ pub fn Layout.free_regions(self, min_length: Int) -> List<Span> {
   @members(none).filter(span => span.length() >= min_length)
 }
 
+// The runs of pieces that pass a test.
+pub fn Layout.regions(self, is_included: fn(Piece) -> Bool) -> List<Span> {
+  joined(@pieces.filter(is_included).map(piece => piece.span))
+}
+
 // All of the family's frames have to be free.
 pub fn Layout.add_family(edit self, center: Span, repeats: [Span]) {
   claim @size == old @size
 
-  family = @centers.size
   @centers.push(center)
+  @set_family(@centers.size - 1, center, repeats)
+}
+
+// Replaces a family's members. The new ones' frames have to be free, or the family's own.
+pub fn Layout.set_family(edit self, family: Size, center: Span, repeats: [Span]) {
+  claim @size == old @size
+
+  @release(family)
+  @centers[family] = center
   @cut_out(center, family)
   for span in repeats { @cut_out(span, family) }
+}
+
+// Frees a family's frames. The later families move up to fill its place.
+pub fn Layout.remove_family(edit self, family: Size) {
+  claim @size == old @size
+
+  @release(family)
+  _ = @centers.remove(family)
+  for edit piece in @pieces {
+    if piece.family is some(other) and other > family { piece.family = other - 1 }
+  }
+}
+
+// Frees a family's pieces, and joins each to any free piece beside it.
+fn Layout.release(edit self, family: Size) {
+  claim @size == old @size
+
+  for at in reverse 0..@pieces.size {
+    if @pieces[at].family == family { @pieces[at].family = none }
+    if at + 1 < @pieces.size and @pieces[at].family is none and @pieces[at + 1].family is none {
+      @dissolve(at + 1, @pieces[at + 1].span.end)
+    }
+  }
 }
 
 fn Layout.cut_out(edit self, span: Span, family: Size) {

@@ -11,7 +11,8 @@ import ./trail { Cell, empty_cell }
 // a little less, so that an even pace wins where any pace would fit.
 const tall_weight = 1.9
 
-data Match { span: Span, score: F64 }
+// The frames of `span` follow those of `part`, which is all or most of the passage.
+pub data Match { part: Span, span: Span, score: F64 }
 
 // Returns the repeats that lie in the regions, in order. They overlap neither the passage nor each
 // other.
@@ -25,17 +26,29 @@ pub fn find(
   var matches = List<Match>()
   for region in regions.flat_map(each => each.without(passage)) {
     if region.length() < options.min_length { continue }
-    for Match { span: rough, score } in trails_across(passage, region, options, compare) {
-      span = with_whole_holds(rough, passage, region, holds) else continue
+    for rough in trails_across(passage, 0, region, options, compare) {
+      span = with_whole_holds(rough.span, passage, region, holds) else continue
       if span.length() >= options.min_length and options.allows_pace(passage, span) {
-        matches.push(Match { span, score })
+        matches.push(Match { ..rough, span })
       }
     }
   }
 
-  best_disjoint(matches).filter(span => {
+  best_disjoint(matches).map(each => each.span).filter(span => {
     alignment.as_repeats(passage, span, options, compare) is not none
   })
+}
+
+// Returns the places that match the passage if up to `slack` frames are left off each of its ends.
+// They're only leads, which no alignment has confirmed. The region can't overlap the passage.
+pub fn partial(
+  passage: Span,
+  slack: Size,
+  region: Span,
+  options: Options,
+  compare: pure fn(Int, Int) -> F64 fails NotFinite,
+) -> List<Match> {
+  best_disjoint(trails_across(passage, slack, region, options, compare))
 }
 
 // A steady passage matches any piece of a hold, so it's only compared with whole ones, and never
@@ -46,42 +59,61 @@ fn with_whole_holds(span: Span, passage: Span, region: Span, holds: Holds) -> Sp
   if whole.overlaps(passage) { none } else { whole.intersection(region) }
 }
 
-// Returns the best trail from the passage's first row to each cell of its last, if that gains
-// anything. Most trails die within a few rows, so only the cells just after live ones are visited.
+// Returns the best trail that ends in each column, if that gains anything. It runs from the
+// passage's first row to its last. With slack, it runs between frames that match, within that many
+// rows of those. Most trails die within a few rows, so only the cells just after live ones are
+// visited.
 fn trails_across(
   passage: Span,
+  slack: Size,
   region: Span,
   options: Options,
   compare: pure fn(Int, Int) -> F64 fails NotFinite,
 ) -> List<Match> {
   // These are indexed from the region's start, plus 1 for an empty cell on the left.
   var cells = List.filled(region.length() + 1, empty_cell), above = copy cells
-  var visited = List.filled_by(region.length(), at => at + 1), visited_above = List<Int>()
+  var visited = List<Int>(), visited_above = List<Int>(), by_end = Map<Int, Match>()
   for row in passage.start..passage.end {
-    if row > passage.start {
-      for at in visited_above { above[at] = empty_cell }
-      swap(edit cells, edit above)
-      swap(edit visited, edit visited_above)
+    for at in visited_above { above[at] = empty_cell }
+    swap(edit cells, edit above)
+    swap(edit visited, edit visited_above)
+    can_start = row - passage.start <= slack
+    if can_start {
+      visited = List.filled_by(region.length(), at => at + 1)
+    } else {
       list_reachable(above, visited_above, edit visited)
     }
 
     for at in visited {
       column = region.start + at - 1
       gain = trail.gain_of(compare(row, column), options)
-      entering = if row == passage.start {
+      entering = if can_start and (slack == 0 or gain > 0.0) and above[at - 1].best.score <= 0.0 {
         trail.starting_at(row, column)
       } else {
         above[at - 1].best
       }
 
+      if not entering.is_alive() and not cells[at - 1].is_entered() and not above[at].is_entered() {
+        continue
+      }
+
       cells[at] = trail.advance(entering, gain, cells[at - 1], above[at], tall_weight, options)
+    }
+
+    if passage.end - 1 - row > slack { continue }
+    for at in visited {
+      best = cells[at].best
+      if slack > 0 and cells[at].gain <= 0.0 { continue }
+      if not (best.score > (by_end.get(at)?.score else 0.0)) { continue }
+      by_end[at] = Match {
+        part: Span { start: best.start_row, end: row + 1 },
+        span: Span { start: best.start_column, end: region.start + at },
+        score: best.score,
+      }
     }
   }
 
-  visited.filter(at => cells[at].best.score > 0.0).map(at => {
-    best = cells[at].best
-    Match { span: Span { start: best.start_column, end: region.start + at }, score: best.score }
-  })
+  by_end.values()
 }
 
 // Lists, in order, the cells of the next row that a step from this one can touch.
@@ -96,7 +128,7 @@ fn list_reachable(cells: [Cell], visited: [Int], edit reachable: List<Int>) {
 }
 
 // Chooses the matches that don't overlap and have the highest total score.
-fn best_disjoint(take matches: List<Match>) -> List<Span> {
+fn best_disjoint(take matches: List<Match>) -> List<Match> {
   matches.sort_by(each => each.span.end)
 
   // totals[n] is the best that the first n matches can do.
@@ -105,10 +137,10 @@ fn best_disjoint(take matches: List<Match>) -> List<Span> {
     totals.push(max(totals[at], totals[count_before(matches, each.span)] + each.score))
   }
 
-  var chosen = List<Span>(), count = matches.size
+  var chosen = List<Match>(), count = matches.size
   for at in reverse 0..matches.size {
     if at < count and totals[at + 1] > totals[at] {
-      chosen.push(matches[at].span)
+      chosen.push(matches[at])
       count = count_before(matches, matches[at].span)
     }
   }

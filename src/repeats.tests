@@ -32,6 +32,7 @@ type Few = List<(u8, u8, u8)> where it.size <= 8
 
 test "the chosen matches are the best of all sets that don't overlap" (drawn: Few) {
   matches = drawn.map(((start, length, score)) => Match {
+    part: Span { start: 100, end: 101 },
     span: Span { start: start % 16, end: start % 16 + length % 6 + 1 },
     score: F64(score) + 1.0,
   })
@@ -44,7 +45,7 @@ test "the chosen matches are the best of all sets that don't overlap" (drawn: Fe
     }
   }
 
-  chosen = best_disjoint(matches)
+  chosen = best_disjoint(matches).map(each => each.span)
   for i in 1..chosen.size { expect chosen[i - 1].end <= chosen[i].start }
   scores = chosen.map(span => matches.filter(each => each.span == span).map(each => each.score))
   expect scores.sum(tied => tied.max() else panic("it's one of the matches")) == best

@@ -1,9 +1,13 @@
 // A repeat's ends are seldom exact, which leaves slivers: free pieces too short to be sections.
 // Each one goes to a neighbor, so that it doesn't clutter the form.
 import ./alignment
-import ./layout { Layout }
+import ./layout { Layout, Piece }
 import ./options { Options }
 import ./table { NotFinite }
+
+pub fn is_sliver(piece: Piece, options: Options) -> Bool {
+  piece.family is none and piece.span.length() < options.min_length
+}
 
 // A sliver stays where taking it in would put a neighbor's family outside the options.
 pub fn absorb(
@@ -15,8 +19,7 @@ pub fn absorb(
 
   // Going backward keeps the positions of the pieces that are still to be visited.
   for at in reverse 0..layout.pieces.size {
-    piece = layout.pieces[at]
-    if piece.family is not none or piece.span.length() >= options.min_length { continue }
+    if not is_sliver(layout.pieces[at], options) { continue }
     if best_boundary(layout, at, options, compare) is some(boundary) {
       layout.dissolve(at, boundary)
     }
@@ -24,7 +27,7 @@ pub fn absorb(
 }
 
 // Where the sliver's neighbors should meet. It's only shared if neither can take all of it.
-fn best_boundary(
+pub fn best_boundary(
   layout: Layout,
   at: Int,
   options: Options,

@@ -34,6 +34,8 @@ pub fn gain_of(similarity: F64, options: Options) -> F64 {
   similarity - options.threshold + (options.threshold.abs() * 1e-9 + F64.smallest_normal())
 }
 
+pub fn is_match(similarity: F64, options: Options) -> Bool { gain_of(similarity, options) > 0.0 }
+
 // Finds the best way into a cell: diagonally, or by the second half of a step that entered the cell
 // to its left or the one above. A step of two columns earns the mean of its gains, so that a trail
 // has nothing to win by dawdling. A step of two rows earns `tall_weight` times that.
