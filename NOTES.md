@@ -1,13 +1,8 @@
 # Notes
 
 ## Open questions
-- **How alike are two sections?** SPEC.md gives a threshold but only a similarity for frames. Here it
-  is the mean over the frames of both sections, along their best alignment, so a few frames may
-  fall short.
-- **How much is a modest change of pace?** Here one section may take 1.5 times as long as the other,
-  which the caller can change, and may briefly run at up to twice its pace.
-- **Is a steady stretch, such as a silence, a run of repeats?** Here it is one passage, since cutting
-  it up would make it a repeat of itself.
+- **May a return lack frames at both ends?** The owner's rule says its start or its end. Here it may
+  lack fewer than `min_length` at each, so long as more than half of the passage comes back.
 
 ## Rules that must always hold
 1. Every frame is in exactly one section, and the sections are in order.
@@ -17,6 +12,13 @@
    pace.
 5. The excerpt is a passage that really comes back, and no other family's repeats cover more frames.
 6. A similarity that isn't a finite number is reported, and never turned into a form.
+7. How alike two sections are is the mean over the frames of both, along their best alignment, so a
+   few frames may fall short.
+8. One section may take 1.5 times as long as another, which the caller can change, and may briefly
+   run at up to twice its pace.
+9. A steady stretch, such as a silence, is one passage, and never a run of repeats.
+10. A chorus isn't called new just because its other performances share a short lead-in or tail.
+    README.md gives the limit on this.
 
 ## Other rules
 - The similarity function gets the earlier frame first, and is never asked about a frame and itself.
@@ -24,7 +26,13 @@
 - A difference of `min_length` frames in a row ends a repeat, even if the mean would still pass.
 - Parts that only ever occur together are one section, so verse, refrain, verse, refrain is A A.
 - A passage is divided where a part of it occurs at least a quarter more often than the whole, if
-  that leaves a rest of at least `min_length`.
+  that leaves a rest of at least `min_length`. It isn't divided just because of varied returns that
+  lack its lead-in or tail.
+- A family keeps its lead-in or tail if every return meets the threshold against the whole anyway.
+- A return that lacks a lead-in or tail is taken out of a weaker family, if that one's members still
+  match without it. A family that's left with one member is given up.
+- Fewer than `min_length` unrelated frames beside such a return may stay a section of their own, as
+  they may beside any repeat.
 - Cycles that follow each other directly are cut at the point where their repetition is first seen.
   Cycles shorter than `min_length` are grouped.
 - A steady stretch matches only other whole steady stretches, within `max_stretch` of its length.

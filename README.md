@@ -54,13 +54,29 @@ An alignment lists the `pairs` of frames that correspond. Its `similarity` is th
 frames of both passages, of each frame's similarity to its partners. To line up two repeats with each
 other, or any two passages, call `align(frames, first, second, similarity)`.
 
+### A shared lead-in or tail
+
+A chorus keeps its label where it comes back without a few frames that its other performances share
+at their start or end. Those frames go to the neighboring sections, so this is A B A B C B B:
+
+    abcdefxy MNOPQRST abcdefxy MNOPQRST 012345xy MNOPQRST MNOPQRST
+
+The same goes for a varied return that meets the threshold, and for a last cycle with no pause after
+it. A chorus that never comes without its lead-in keeps it. There are two limits:
+- The return has to lack fewer than `min_length` frames at that end. A cycle that's cut short by
+  that many or more isn't a reason to trim the others.
+- The neighbors have to be able to take the frames within the threshold and `max_stretch`. If they
+  can't, the family stays whole and the return is labeled as new, which avoids a stray section beside
+  every member. So `abcdefgh..abcdefgh..abcdefgh` is A A A at a threshold of 0.8, but A A B at 1.
+
 ## How it works
 
 It looks for diagonal streaks in the table that compares every frame with every other, letting them
 bend where the pace changes. The passage with the strongest streak then takes all of its repeats as
 a family, unless a part of it also comes back alone, which goes first. That goes on among the frames
-that are left. The search is greedy, so it can miss or break up a repeat that only just meets the
-threshold. NOTES.md has the finer rules.
+that are left. A family is then trimmed if that gains it a return. The search is greedy, so it can
+miss or break up a repeat that only just meets the threshold, or that's tangled with chance
+likenesses. NOTES.md has the finer rules.
 
 Time grows with the square of the length. With a cheap similarity function, 5,000 frames take
 about a second at most. 20,000 take 1 to 4 seconds if they're like a song, and about 15 if much of
@@ -87,5 +103,7 @@ It's proved that `find` returns nothing else. A bug in the search would panic in
 - A family lists exactly the sections with its label, and its representative is the most typical.
 - The repeats are found. The tests recover every form of up to seven sections and four labels whose
   parts can be told apart, forms under noise and changes of pace, and sequences of 12,000 frames.
+- A return that lacks a short lead-in or tail gets its family's label. The tests draw songs and
+  cycles that share such frames, and put a wrong note at each place in the return.
 - A steady stretch or a slow drift isn't a repeat of itself.
 - A similarity that isn't finite is reported, and no finite one causes a panic.
