@@ -71,6 +71,14 @@ fn best_trial(
     for reading in fresh { cores.push_unique(reading.core) }
   }
 
+  // A member may lack the other margin, and have matched only because the whole was long enough.
+  if cores.first() is some(best)
+      and returns.part_in_all(kept, layout.members(family), options, compare)?.intersection(best)
+        is some(core)
+      and returns.is_core(core, passage, holds, options) {
+    cores.push_unique(core)
+  }
+
   var first: Trial? = none
   for core in cores {
     var trial = Trial { layout, family, core, holds, options }

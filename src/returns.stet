@@ -23,7 +23,7 @@ pub fn find(
   options: Options,
   compare: pure fn(Int, Int) -> F64 fails NotFinite,
 ) -> List<Return> {
-  slack = min(options.min_length - 1, passage.length() - options.min_length)
+  slack = slack_for(passage, options)
   var found = List<Return>()
   for region in regions.filter(each => each.length() >= options.min_length) {
     for reach in holds.around(region, slack).without(passage) {
@@ -36,6 +36,27 @@ pub fn find(
   }
 
   found.sorted_by(each => -each.score)
+}
+
+// The part of a passage that all of its repeats match best.
+pub fn part_in_all(
+  passage: Span,
+  members: [Span],
+  options: Options,
+  compare: pure fn(Int, Int) -> F64 fails NotFinite,
+) -> Span? {
+  var part = passage
+  for member in members.filter(each => not each.overlaps(passage)) {
+    matches = repeats.partial(passage, slack_for(passage, options), member, options, compare)
+    part = try part.intersection((try matches.max_by(each => each.score)).part)
+  }
+
+  part
+}
+
+// The most frames that a return can lack at one end.
+fn slack_for(passage: Span, options: Options) -> Size {
+  min(options.min_length - 1, passage.length() - options.min_length)
 }
 
 // A core lacks less than a section at each end. It's most of its passage, and could be a section

@@ -124,6 +124,12 @@ test "a member that only just matches doesn't stop the others from being trimmed
   expect sections.starts_with("A:abcdefgh ") and sections.ends_with(" A:Cabcdefgh")
 }
 
+test "one chorus can lack the lead-in, and another the tail" {
+  verse = "OPklmnopqrsLMN abcdefghij"
+  song = "abcdefghij OPtuvwxyz01LMN abcdefghij {verse} OP23456789ABCLMN abcdefghij {verse}"
+  expect_form(song, "A B A C A D A C A")
+}
+
 test "two choruses can share one lead-in" {
   song =
     "abcdefxy MNOPQRST ".repeat(2) + "abcdefxy GHIJKL ".repeat(2) + "012345xy MNOPQRST MNOPQRST"
