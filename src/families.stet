@@ -89,14 +89,20 @@ fn Search.narrowed(
     narrower = @propose(part, compare)
     if @is_commoner(narrower, proposal, compare) {
       (proposal, is_narrowed) = (narrower, true)
-    } else if narrower.repeats.size <= proposal.repeats.size {
-      // A part that's a little commoner rules out nothing, since without its lead-in it may be
-      // enough.
+    } else if narrower.outside(proposal).is_empty() {
+      // A part that also occurs elsewhere rules out nothing, since it may be commoner without its
+      // lead-in.
       tried.push(part)
     }
   }
 
   if is_narrowed { @recentered(proposal, compare) } else { proposal }
+}
+
+// The repeats that aren't in any of another proposal's members.
+fn Proposal.outside(self, other: Proposal) -> List<Span> {
+  members = other.repeats + [other.center]
+  @repeats.filter(span => not members.any(member => member.has(span.middle())))
 }
 
 // Whether taking the part out of the whole leaves enough for another section.
@@ -128,7 +134,7 @@ fn Search.is_explained(
   compare: pure fn(Int, Int) -> F64 fails NotFinite,
 ) -> Bool {
   members = whole.repeats + [whole.center]
-  extras = part.repeats.filter(span => not members.any(member => member.has(span.middle())))
+  extras = part.outside(whole)
   if is_quarter_more(part.repeats.size + 1 - extras.size, whole) { return false }
   extras.all(extra => {
     window = @holds.around(extra, whole.center.length())

@@ -130,6 +130,14 @@ test "one chorus can lack the lead-in, and another the tail" {
   expect_form(song, "A B A C A D A C A")
 }
 
+test "a lead-in and a tail together don't keep a chorus joined to its verse" {
+  (chorus, verse) = ("abcdefgh", "PQijklmnopqrNO")
+  song = "{chorus} {verse} {chorus} {chorus} PQstuvwxyz012NO "
+    + "{chorus} {verse} ".repeat(2)
+    + "{chorus} PQCDEFGHIJKLMNO"
+  expect_form(song, "A B A A C A B A B A D", threshold: 0.85)
+}
+
 test "two choruses can share one lead-in" {
   song =
     "abcdefxy MNOPQRST ".repeat(2) + "abcdefxy GHIJKL ".repeat(2) + "012345xy MNOPQRST MNOPQRST"
