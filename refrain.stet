@@ -23,6 +23,11 @@ pub type Structure = structure.Structure
 // `similarity` is higher for frames that are more alike, and is always given the earlier one first.
 pub fn find<T: Any>(frames: [T], options: Options, similarity: pure fn(T, T) -> F64) -> Structure
     fails NotFinite {
+  claim if succeeds { structure.covers(result.sections, frames.size) }
+  claim if succeeds {
+    every section in result.sections { structure.belongs(section, result.families, options) }
+  }
+
   analyze(frames.size, options, (row, column) => table.cell(frames, row, column, similarity))
 }
 
@@ -31,6 +36,11 @@ fn analyze(
   options: Options,
   compare: pure fn(Int, Int) -> F64 fails NotFinite,
 ) -> Structure {
+  claim if succeeds { structure.covers(result.sections, size) }
+  claim if succeeds {
+    every section in result.sections { structure.belongs(section, result.families, options) }
+  }
+
   var layout = families.find(size, options, compare)
   slivers.absorb(edit layout, options, compare)
   structure.of(layout, options, compare)
