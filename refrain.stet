@@ -28,6 +28,14 @@ pub fn find<T: Any>(frames: [T], options: Options, similarity: pure fn(T, T) -> 
     every section in result.sections { structure.belongs(section, result.families, options) }
   }
 
+  claim if succeeds { structure.lists_members(result.families, result.sections) }
+  claim if succeeds { structure.is_labeled_in_order(result.sections) }
+  claim if succeeds and result.excerpt() returns some(excerpt) {
+    structure.comes_back(excerpt, result)
+  } by {
+    structure.excerpt_comes_back(result, options)
+  }
+
   analyze(frames.size, options, (row, column) => table.cell(frames, row, column, similarity))
 }
 
@@ -40,6 +48,9 @@ fn analyze(
   claim if succeeds {
     every section in result.sections { structure.belongs(section, result.families, options) }
   }
+
+  claim if succeeds { structure.lists_members(result.families, result.sections) }
+  claim if succeeds { structure.is_labeled_in_order(result.sections) }
 
   var layout = families.find(size, options, compare)
   slivers.absorb(edit layout, options, compare)

@@ -13,9 +13,17 @@ pub fn ranked(
   options: Options,
   compare: pure fn(Int, Int) -> F64 fails NotFinite,
 ) -> List<Span> {
+  claim if succeeds {
+    every span in result { members.has(span) }
+  }
+
   var standings = members.map(span => Standing { span })
   for later in 0..members.size {
+    invariant every each in standings { members.has(each.span) }
+
     for earlier in 0..later {
+      invariant every each in standings { members.has(each.span) }
+
       found = alignment.as_repeats(members[earlier], members[later], options, compare) else continue
       for at in [earlier, later] {
         standings[at].repeats += 1

@@ -29,10 +29,11 @@ pub fn Structure.form(self) -> Text { @sections.map(section => section.name()).j
 pub fn Structure.excerpt(self) -> Span? {
   claim (result is none) == @families.all(family => family.repeats.is_empty())
   claim if result is some(excerpt) {
-    any chosen in @families {
+    any label, chosen in @families {
       chosen.representative == excerpt
         and not chosen.repeats.is_empty()
         and every other in @families { covered(other) <= covered(chosen) }
+        and every earlier in @families[..label] { covered(earlier) < covered(chosen) }
     }
   }
 
@@ -70,18 +71,31 @@ pub fn of(
     every section in result.sections { belongs(section, result.families, options) }
   }
 
-  // All of a family's other members are repeats of its center, so the one ranked first has that
-  // too.
-  representatives = List.filled_by(layout.centers.size, family => {
-    centers.ranked(layout.members(family), options, compare)[0]
-  })
+  claim if succeeds { lists_members(result.families, result.sections) }
+  claim if succeeds { is_labeled_in_order(result.sections) }
 
+  representatives = representatives_of(layout, options, compare)
   var sections = List<Section>(), families = List<Family>(), labels = Map<Span, Size>()
   for at, piece in layout.pieces {
     invariant sections.size == at and every i in 0..at { sections[i].span == layout.pieces[i].span }
+    invariant every span, label in labels {
+      label < families.size and families[label].representative == span
+    }
 
-    span = piece.span
-    representative = if piece.family is some(family) { representatives[family] } else { span }
+    invariant every label, family in families { labels.get(family.representative) == label }
+    invariant every i in 0..at { labels.get(representatives[i]) == sections[i].label }
+    invariant every label in 0..families.size {
+      any i in 0..at { sections[i].label == label }
+    }
+
+    invariant every label, family in families {
+      family.repeats == others(sections, label, family.representative)
+    }
+
+    invariant every section in sections { section.label < families.size }
+    invariant is_labeled_in_order(sections)
+
+    (span, representative) = (piece.span, representatives[at])
     label = labels.get_or_insert(representative, families.size)
     if label == families.size { families.push(Family { representative, repeats: [] }) }
     if span == families[label].representative {
@@ -96,7 +110,50 @@ pub fn of(
     sections.push(Section { span, label, alignment: found })
   }
 
+  prove every label, family in families {
+    any section in sections {
+      section.label == label and section.span == family.representative
+    }
+  } by {
+    if sections.find_where(section => section.label == label) is some(member) {
+      prove representatives[member] == family.representative
+      prove any at, piece in layout.pieces {
+        piece.span == representatives[member] and representatives[at] == representatives[member]
+      }
+    }
+  }
+
   Structure { sections, families }
+}
+
+// Returns each piece's representative. A free piece is its own.
+fn representatives_of(
+  layout: Layout,
+  options: Options,
+  compare: pure fn(Int, Int) -> F64 fails NotFinite,
+) -> List<Span> {
+  claim if succeeds {
+    result.size == layout.pieces.size and every span in result {
+      any at, piece in layout.pieces { piece.span == span and result[at] == span }
+    }
+  }
+
+  // All of a family's other members are repeats of its center, so the one ranked first has that
+  // too.
+  var typical = List<Span>()
+  for family in 0..layout.centers.size {
+    invariant typical.size == family and every other, span in typical {
+      any piece in layout.pieces { piece.span == span and piece.family == other }
+    }
+
+    typical.push(centers.ranked(layout.members(family), options, compare)[0])
+  }
+
+  layout.pieces.map(piece => if piece.family is some(family) {
+    typical[family]
+  } else {
+    piece.span
+  })
 }
 
 // The first section starts at 0, each other starts where the one before it ends, and the last ends
@@ -118,4 +175,52 @@ pub spec fn belongs(section: Section, families: [Family], options: Options) -> B
   (span.end <= representative.start or representative.end <= span.start)
     and found.similarity >= options.threshold
     and F64(longer) / F64(shorter) <= options.max_stretch
+}
+
+// Each family's representative is a section with its label, and its repeats are all of the others
+// that have that label, in order.
+pub spec fn lists_members(families: [Family], sections: [Section]) -> Bool {
+  every label, family in families {
+    family.repeats == others(sections, label, family.representative) and any section in sections {
+      section.label == label and section.span == family.representative
+    }
+  }
+}
+
+spec fn others(sections: [Section], label: Int, representative: Span) -> [Span] {
+  sections
+    .filter(each => each.label == label and each.span != representative)
+    .map(each => each.span)
+}
+
+// A label is only used once the one before it has been.
+pub spec fn is_labeled_in_order(sections: [Section]) -> Bool {
+  every at, section in sections {
+    section.label == 0 or any i in 0..at { sections[i].label == section.label - 1 }
+  }
+}
+
+// The passage is a section, and one that shares none of its frames has the same label.
+pub spec fn comes_back(passage: Span, found: Structure) -> Bool {
+  any section in found.sections {
+    section.span == passage and any other in found.sections {
+      other.label == section.label
+        and (other.span.end <= passage.start or passage.end <= other.span.start)
+    }
+  }
+}
+
+pub proof fn excerpt_comes_back(found: Structure, options: Options) {
+  require lists_members(found.families, found.sections)
+  require every section in found.sections { belongs(section, found.families, options) }
+
+  claim if found.excerpt() returns some(excerpt) { comes_back(excerpt, found) }
+
+  prove every label, family in found.families {
+    if not family.repeats.is_empty() { comes_back(family.representative, found) }
+  } by {
+    prove any other in found.sections {
+      other.label == label and other.span != family.representative
+    }
+  }
 }
