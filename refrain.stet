@@ -67,9 +67,8 @@ pub fn align<T: Any>(
 ) -> Alignment? fails NotFinite {
   require first.end <= frames.size, second.end <= frames.size
 
-  claim if succeeds and result is not none {
-    first.end <= second.start or second.end <= first.start
-  }
+  claim if succeeds { (result is not none) == alignment.can_align(first, second) }
+  claim if succeeds and result is some(found) { alignment.is_path(found.pairs, first, second) }
 
   alignment.best(first, second, (row, column) => table.cell(frames, row, column, similarity))
 }

@@ -36,6 +36,7 @@ pub fn as_repeats(
     not first.overlaps(second)
       and options.allows_pace(first, second)
       and found.similarity >= options.threshold
+      and is_path(found.pairs, first, second)
   }
 
   if not options.allows_pace(first, second) { return none }
@@ -50,7 +51,8 @@ pub fn best(
   second: Span,
   compare: pure fn(Int, Int) -> F64 fails NotFinite,
 ) -> Alignment? {
-  claim if succeeds and result is not none { not first.overlaps(second) }
+  claim if succeeds { (result is not none) == can_align(first, second) }
+  claim if succeeds and result is some(found) { is_path(found.pairs, first, second) }
 
   if first.overlaps(second) { return none }
   if first.length() > 2 * second.length() or second.length() > 2 * first.length() { return none }
@@ -70,11 +72,25 @@ fn follow(
   second: Span,
   compare: pure fn(Int, Int) -> F64 fails NotFinite,
 ) -> Alignment {
+  proved require is_reachable(first.length(), second.length())
+
+  claim if succeeds { is_path(result.pairs, first, second) }
+
   trace = best_steps(first, second, compare)
   var pairs = List<Pair>(), terms = List<Term>()
   var row = first.length(), column = second.length()
   while row > 0 {
     decreases row
+    invariant 0 <= row <= first.length()
+      and 0 <= column <= second.length()
+      and is_reachable(row, column)
+    invariant is_path_from(
+      first.start + row,
+      second.start + column,
+      pairs.reversed(),
+      first,
+      second,
+    )
 
     step = trace[row - 1].steps[column - trace[row - 1].first_column]
     weight = if step is :even { 2.0 } else { 1.5 }
@@ -122,11 +138,17 @@ fn best_steps(
   second: Span,
   compare: pure fn(Int, Int) -> F64 fails NotFinite,
 ) -> List<TraceRow> {
+  claim if succeeds {
+    every at, each in result { leads_back(each, at + 1) }
+  }
+
   (height, width) = (first.length(), second.length())
   var trace = List<TraceRow>()
   var sums = List.filled(width + 1, 0.0), sums_above = copy sums, sums_two_above = copy sums
   var values = copy sums, values_above = copy sums
   for row in 1..=height {
+    invariant trace.size == row - 1 and every at, each in trace { leads_back(each, at + 1) }
+
     // These are the columns that can be reached from the start, and can still reach the end.
     low = max((row + 1) / 2, width - 2 * (height - row))
     high = min(2 * row, width - (height - row + 1) / 2)
@@ -138,6 +160,9 @@ fn best_steps(
 
     var steps = List<Step>()
     for column in low..=high {
+      invariant steps.size == column - low
+      invariant every at, step in steps { is_reachable(row - step.first, low + at - step.second) }
+
       value = values[column]
       var step: Step? = none, sum = 0.0
       if is_reachable(row - 1, column - 1) {
@@ -168,3 +193,45 @@ fn best_steps(
 }
 
 fn is_reachable(row: Int, column: Int) -> Bool { row <= 2 * column and column <= 2 * row }
+
+// Each step in the row comes from a cell that can be reached.
+spec fn leads_back(trace: TraceRow, row: Int) -> Bool {
+  every at, step in trace.steps {
+    is_reachable(row - step.first, trace.first_column + at - step.second)
+  }
+}
+
+// The passages lie apart, and neither is more than twice as long as the other.
+pub spec fn can_align(first: Span, second: Span) -> Bool {
+  (own, other) = (first.end - first.start, second.end - second.start)
+  (first.end <= second.start or second.end <= first.start) and own <= 2 * other and other <= 2 * own
+}
+
+// The pairs run from both passages' first frames to their last, skip no frame and never go back.
+// Each shares a frame with at most one other, so neither passage ever runs at over twice the pace.
+pub spec fn is_path(pairs: [Pair], first: Span, second: Span) -> Bool {
+  not pairs.is_empty() and is_path_from(first.start, second.start, pairs, first, second)
+}
+
+// The same, of the frames from these two on.
+spec fn is_path_from(row: Int, column: Int, pairs: [Pair], first: Span, second: Span) -> Bool {
+  if pairs.is_empty() { return row == first.end and column == second.end }
+  (start, end) = (pairs[0], pairs[pairs.size - 1])
+  start.first == row
+    and start.second == column
+    and end.first == first.end - 1
+    and end.second == second.end - 1
+    and every pair in pairs {
+      row <= pair.first < first.end and column <= pair.second < second.end
+    }
+    and every i in 1..pairs.size { is_next(pairs[i - 1], pairs[i]) }
+    and every i in 2..pairs.size {
+      not (share_a_frame(pairs[i - 2], pairs[i - 1]) and share_a_frame(pairs[i - 1], pairs[i]))
+    }
+}
+
+spec fn is_next(pair: Pair, next: Pair) -> Bool {
+  0 <= next.first - pair.first <= 1 and 0 <= next.second - pair.second <= 1 and next != pair
+}
+
+spec fn share_a_frame(a: Pair, b: Pair) -> Bool { a.first == b.first or a.second == b.second }

@@ -175,6 +175,7 @@ pub spec fn belongs(section: Section, families: [Family], options: Options) -> B
   (span.end <= representative.start or representative.end <= span.start)
     and found.similarity >= options.threshold
     and F64(longer) / F64(shorter) <= options.max_stretch
+    and alignment.is_path(found.pairs, representative, span)
 }
 
 // Each family's representative is a section with its label, and its repeats are all of the others
