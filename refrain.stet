@@ -5,6 +5,7 @@ pub module
 import ./src/alignment
 import ./src/families
 import ./src/options
+import ./src/scoring
 import ./src/slivers
 import ./src/span
 import ./src/structure
@@ -30,6 +31,26 @@ pub fn find<T: Any>(frames: [T], options: Options, similarity: pure fn(T, T) -> 
 
   claim if succeeds { structure.lists_members(result.families, result.sections) }
   claim if succeeds { structure.is_labeled_in_order(result.sections) }
+  claim if succeeds {
+    every section in result.sections {
+      if section.alignment is some(found) {
+        scoring.is_true_mean(
+          found,
+          result.families[section.label].representative,
+          section.span,
+          frames,
+          similarity,
+        )
+      }
+    }
+  } by {
+    structure.spans_are_inside(result, frames.size)
+    representative = result.families[section.label].representative
+    if section.alignment is some(found) {
+      scoring.table_gives_true_mean(found, representative, section.span, frames, similarity)
+    }
+  }
+
   claim if succeeds and result.excerpt() returns some(excerpt) {
     structure.comes_back(excerpt, result)
   } by {
@@ -51,6 +72,9 @@ fn analyze(
 
   claim if succeeds { structure.lists_members(result.families, result.sections) }
   claim if succeeds { structure.is_labeled_in_order(result.sections) }
+  claim if succeeds {
+    structure.are_scored(result.sections, result.families, compare)
+  }
 
   var layout = families.find(size, options, compare)
   slivers.absorb(edit layout, options, compare)
@@ -69,6 +93,9 @@ pub fn align<T: Any>(
 
   claim if succeeds { (result is not none) == alignment.can_align(first, second) }
   claim if succeeds and result is some(found) { alignment.is_path(found.pairs, first, second) }
+  claim if succeeds and result is some(found) {
+    scoring.is_true_mean(found, first, second, frames, similarity)
+  }
 
   alignment.best(first, second, (row, column) => table.cell(frames, row, column, similarity))
 }

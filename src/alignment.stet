@@ -1,5 +1,6 @@
 // Lines two passages up from end to end, by dynamic time warping.
 import ./options { Options }
+import ./scoring { Term, is_scored, score_of }
 import ./span { Span }
 import ./table { NotFinite }
 
@@ -37,6 +38,7 @@ pub fn as_repeats(
       and options.allows_pace(first, second)
       and found.similarity >= options.threshold
       and is_path(found.pairs, first, second)
+      and is_scored(found, first, second, compare)
   }
 
   if not options.allows_pace(first, second) { return none }
@@ -53,6 +55,7 @@ pub fn best(
 ) -> Alignment? {
   claim if succeeds { (result is not none) == can_align(first, second) }
   claim if succeeds and result is some(found) { is_path(found.pairs, first, second) }
+  claim if succeeds and result is some(found) { is_scored(found, first, second, compare) }
 
   if first.overlaps(second) { return none }
   if first.length() > 2 * second.length() or second.length() > 2 * first.length() { return none }
@@ -60,10 +63,9 @@ pub fn best(
   // Working from the earlier passage gives both orders the same answer, down to ties and rounding.
   if first.start < second.start { return follow(first, second, compare) }
   Alignment { pairs, similarity } = follow(second, first, compare)
-  Alignment {
-    pairs: pairs.map(pair => Pair { first: pair.second, second: pair.first }),
-    similarity,
-  }
+  swapped = pairs.map(pair => Pair { first: pair.second, second: pair.first })
+  proof scoring.swapping_keeps_terms(pairs, swapped)
+  Alignment { pairs: swapped, similarity }
 }
 
 // Walks back along the best steps, and scores the pairs that they make.
@@ -75,6 +77,7 @@ fn follow(
   proved require is_reachable(first.length(), second.length())
 
   claim if succeeds { is_path(result.pairs, first, second) }
+  claim if succeeds { is_scored(result, first, second, compare) }
 
   trace = best_steps(first, second, compare)
   var pairs = List<Pair>(), terms = List<Term>()
@@ -91,6 +94,16 @@ fn follow(
       first,
       second,
     )
+    invariant terms.size == pairs.size
+    invariant every at, pair in pairs {
+      score_of(pair, compare) returns _
+        and score_of(pair, compare) returns value
+        and identical(terms[at].value, value)
+    }
+
+    invariant every at, pair in pairs {
+      identical(terms[at].weight, scoring.weight_of(pair, pairs))
+    }
 
     step = trace[row - 1].steps[column - trace[row - 1].first_column]
     weight = if step is :even { 2.0 } else { 1.5 }
@@ -98,7 +111,7 @@ fn follow(
       for j in reverse column - step.second..column {
         pair = Pair { first: first.start + i, second: second.start + j }
         pairs.push(pair)
-        terms.push(Term { value: compare(pair.first, pair.second), weight })
+        terms.push(Term { value: score_of(pair, compare), weight })
       }
     }
 
@@ -107,28 +120,11 @@ fn follow(
   }
 
   pairs.reverse()
-  Alignment { pairs, similarity: mean(terms) }
-}
-
-data Term { value: F64, weight: F64 }
-
-fn mean(terms: [Term]) -> F64 {
-  var total = 0.0, weight = 0.0, lowest = F64.infinity(), highest = -F64.infinity()
-  for term in terms {
-    total += term.weight * term.value
-    weight += term.weight
-    (lowest, highest) = (min(lowest, term.value), max(highest, term.value))
-  }
-
-  // Dividing last keeps a mean such as 8 in 10 exact. Only huge values need dividing first.
-  rounded = if total.is_finite() {
-    total / weight
-  } else {
-    terms.sum(term => term.value * (term.weight / weight))
-  }
-
-  // Rounding could otherwise fail a repeat whose every pair is exactly at the threshold.
-  min(max(rounded, lowest), highest)
+  spec scores = terms.reversed().map(term => term.value)
+  prove scoring.are_scores(scores, pairs, compare)
+  prove every at in 0..terms.size { identical(terms[at], scoring.terms_of(pairs, scores)[at]) }
+  prove identical(terms, scoring.terms_of(pairs, scores))
+  Alignment { pairs, similarity: scoring.mean(terms, F64(first.length() + second.length())) }
 }
 
 // A cell is a count of the frames used from each passage. Each step's weights add up to the frames
@@ -234,4 +230,4 @@ spec fn is_next(pair: Pair, next: Pair) -> Bool {
   0 <= next.first - pair.first <= 1 and 0 <= next.second - pair.second <= 1 and next != pair
 }
 
-spec fn share_a_frame(a: Pair, b: Pair) -> Bool { a.first == b.first or a.second == b.second }
+pub spec fn share_a_frame(a: Pair, b: Pair) -> Bool { a.first == b.first or a.second == b.second }

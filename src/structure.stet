@@ -3,6 +3,7 @@ import ./alignment { Alignment }
 import ./centers
 import ./layout { Layout }
 import ./options { Options }
+import ./scoring
 import ./span { Span }
 import ./table { NotFinite }
 
@@ -73,6 +74,7 @@ pub fn of(
 
   claim if succeeds { lists_members(result.families, result.sections) }
   claim if succeeds { is_labeled_in_order(result.sections) }
+  claim if succeeds { are_scored(result.sections, result.families, compare) }
 
   representatives = representatives_of(layout, options, compare)
   var sections = List<Section>(), families = List<Family>(), labels = Map<Span, Size>()
@@ -94,6 +96,7 @@ pub fn of(
 
     invariant every section in sections { section.label < families.size }
     invariant is_labeled_in_order(sections)
+    invariant are_scored(sections, families, compare)
 
     (span, representative) = (piece.span, representatives[at])
     label = labels.get_or_insert(representative, families.size)
@@ -178,6 +181,20 @@ pub spec fn belongs(section: Section, families: [Family], options: Options) -> B
     and alignment.is_path(found.pairs, representative, span)
 }
 
+// Each alignment's similarity is the mean of what `compare` says of its pairs.
+pub spec fn are_scored(
+  sections: [Section],
+  families: [Family],
+  compare: pure fn(Int, Int) -> F64 fails NotFinite,
+) -> Bool {
+  every section in sections {
+    if section.alignment is some(found) {
+      section.label < families.size
+        and scoring.is_scored(found, families[section.label].representative, section.span, compare)
+    }
+  }
+}
+
 // Each family's representative is a section with its label, and its repeats are all of the others
 // that have that label, in order.
 pub spec fn lists_members(families: [Family], sections: [Section]) -> Bool {
@@ -223,5 +240,21 @@ pub proof fn excerpt_comes_back(found: Structure, options: Options) {
     prove any other in found.sections {
       other.label == label and other.span != family.representative
     }
+  }
+}
+
+pub proof fn spans_are_inside(found: Structure, size: Int) {
+  require covers(found.sections, size), lists_members(found.families, found.sections)
+
+  claim every section in found.sections { section.span.end <= size }
+  claim every family in found.families { family.representative.end <= size }
+
+  prove every back in 0..found.sections.size {
+    found.sections[found.sections.size - 1 - back].span.end <= size
+  }
+
+  prove every at, section in found.sections { section.span.end <= size } by {
+    back = found.sections.size - 1 - at
+    prove found.sections[found.sections.size - 1 - back].span.end <= size
   }
 }

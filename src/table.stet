@@ -15,6 +15,9 @@ NotFinite is Shown {
 pub fn cell<T: Any>(frames: [T], row: Int, column: Int, similarity: pure fn(T, T) -> F64) -> F64
     fails NotFinite {
   claim if succeeds { result.is_finite() }
+  claim if succeeds {
+    identical(result, similarity(frames[min(row, column)], frames[max(row, column)]))
+  }
 
   (earlier, later) = (min(row, column), max(row, column))
   value = similarity(frames[earlier], frames[later])
