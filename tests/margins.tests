@@ -3,10 +3,7 @@
 import random
 import refrain { Options, Section, Structure }
 import ./model { expect_rules, span }
-
-fn same_note(a: Int, b: Int) -> F64 {
-  if a == b { 1.0 } else { 0.0 }
-}
+import ./songs { chorus, draw_form, same_note }
 
 // Each part has notes of its own.
 fn notes(part: Int, count: Int) -> List<Int> { List.filled_by(count, i => 100 * part + i) }
@@ -20,25 +17,6 @@ fn checked(frames: [Int], options: Options) -> Structure {
 fn draw_options(edit rng: random.Rng) -> Options {
   Options { threshold: [0.8, 0.85, 0.9, 1.0][rng.below(4)], min_length: rng.between(3, 8) }
 }
-
-const chorus = 0
-const verse = 1
-
-// Verses and one-off parts, with one to three choruses between them and maybe at either end.
-fn draw_form(edit rng: random.Rng) -> List<Int> {
-  var others: List<Int> = [verse, verse, 2], form = List.filled(rng.below(3), chorus)
-  if rng.below(2) == 0 { others.push(each_of([verse, 3], edit rng)) }
-  rng.shuffle(edit others)
-  for other in others {
-    form.push(other)
-    form.append(List.filled(each_of([1, 1, 1, 2, 3], edit rng), chorus))
-  }
-
-  if rng.below(3) == 0 { form.push(4) }
-  form
-}
-
-fn each_of(choices: [Int], edit rng: random.Rng) -> Int { choices[rng.below(choices.size)] }
 
 test "a shared lead-in or tail never changes which parts of a song are labeled alike" (seed: u16) {
   var rng = random.new(seed)
