@@ -19,6 +19,12 @@ pub fn cell<T: Any>(frames: [T], row: Int, column: Int, similarity: pure fn(T, T
     identical(result, similarity(frames[min(row, column)], frames[max(row, column)]))
   }
 
+  claim if fails NotFinite { earlier, later } {
+    earlier == min(row, column)
+      and later == max(row, column)
+      and not similarity(frames[earlier], frames[later]).is_finite()
+  }
+
   (earlier, later) = (min(row, column), max(row, column))
   value = similarity(frames[earlier], frames[later])
   if not value.is_finite() { fail NotFinite { earlier, later } }
