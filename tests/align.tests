@@ -1,5 +1,7 @@
 import random
 import refrain { NotFinite, Pair, align }
+import sim
+import tasks
 import ./model { all_paths, is_path, mean_along, same, span }
 
 test "a held frame is paired twice" {
@@ -15,6 +17,12 @@ test "a tie keeps an even pace" {
 
 test "a passage isn't aligned with itself, or with one that overlaps it" {
   expect align("aaaaaa".bytes, span(0, 3), span(each(0..3), 4), same) is none
+}
+
+test "a span past the end panics, even if the two couldn't be aligned" {
+  sim.allow_panics(1)
+  (first, second) = each((span(0, 1), span(1, 9)), (span(1, 9), span(0, 1)))
+  expect tasks.isolated(() => align("abcd".bytes, first, second, same)) fails
 }
 
 test "rounding doesn't move the mean of equal terms" {

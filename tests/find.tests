@@ -1,5 +1,7 @@
 import random
 import refrain { NotFinite, Options, Section }
+import sim
+import tasks
 import ./model { expect_rules, same, span }
 
 // Writes each section after its label, as in "A:abcd B:xy A:abcd".
@@ -186,6 +188,19 @@ test "a threshold of 1 asks for exact repeats" {
   expect outline("abcdefabXdefabcdef", threshold: 1.0) == "A:abcdef B:abXdef A:abcdef"
 }
 
+test "a difference of min_length frames ends a repeat, and a shorter one doesn't" {
+  min_length = each(2..=6)
+  options = Options { threshold: each(0.5, 0.8), min_length }
+  (same_part, bridge) = (3 * min_length, List.filled_by(min_length, at => 200 + at))
+  for difference in 1..=min_length + 1 {
+    verse = List.filled_by(2 * same_part + difference, at => at)
+    changed = verse.map(at => if same_part <= at < same_part + difference { 100 + at } else { at })
+    frames = (verse + bridge + changed).map(note => u8(note))
+    expect refrain.find(frames, options, same).form()
+      == if difference < min_length { "A B A" } else { "A B C D A E C" }
+  }
+}
+
 test "a steady stretch doesn't repeat itself, but can come back" {
   expect outline("aaaaaaaaaaaaaaaaaaaa") == "A:aaaaaaaaaaaaaaaaaaaa"
   expect outline("aaaaaaaaaaaaWXYZaaaaaaaaaaaaaaa") == "A:aaaaaaaaaaaa B:WXYZ A:aaaaaaaaaaaaaaa"
@@ -203,6 +218,26 @@ test "the limit on pace is the caller's" {
   expect refrain.find(frames, options, same).form() == "A"
   found = refrain.find(frames, Options { ..options, max_stretch: 2.0 }, same)
   expect found.families[0].repeats == [span(12, 26)]
+}
+
+test "a repeat may be 1.5 times as long unless the caller says otherwise, and no more" {
+  expect outline("abcdefgh0123abbcddeffghh", min_length: 8, threshold: 1.0)
+    == "A:abcdefgh B:0123 A:abbcddeffghh"
+  expect outline("abcdefgh0123abbcddeeffggh", min_length: 8, threshold: 1.0)
+    == "A:abcdefgh0123abbcddeeffggh"
+}
+
+test "options outside their ranges panic" {
+  sim.allow_panics(1)
+  (threshold, min_length, max_stretch) = each(
+    (F64.nan(), 4, 1.5),
+    (F64.infinity(), 4, 1.5),
+    (0.8, 0, 1.5),
+    (0.8, 4, 0.99),
+    (0.8, 4, 2.01),
+    (0.8, 4, F64.nan()),
+  )
+  expect tasks.isolated(() => Options { threshold, min_length, max_stretch }) fails
 }
 
 fn excerpt_of(text: Str) -> Text? {

@@ -88,17 +88,22 @@ pub fn expect_rules<T: Any>(
   }
 
   expect next_frame == frames.size and next_label == found.families.size
+
+  // Neighboring passages that never come back are one section.
+  is_lone = found.sections.map(section => found.families[section.label].repeats.is_empty())
+  for at in 1..is_lone.size { expect not (is_lone[at - 1] and is_lone[at]) }
+
   for label, family in found.families {
     members = found.sections.filter(section => section.label == label).map(section => section.span)
     expect members.has(family.representative)
     expect family.repeats == members.filter(member => member != family.representative)
 
-    // No member that could stand for the family is closer to the others.
+    // No member that could stand for the family is closer to the others, or as close and earlier.
     chosen = closeness(family.representative, members, frames, options, similarity)
       else panic("a member isn't a repeat of its representative")
     for member in members {
       if closeness(member, members, frames, options, similarity) is some(other) {
-        expect other <= chosen + 1e-9
+        expect other < chosen or (other == chosen and member.start >= family.representative.start)
       }
     }
   }
