@@ -3,7 +3,7 @@
 // trimmed to the core that does come back, if its neighbors can take the margins.
 import ./alignment
 import ./holds { Holds }
-import ./layout { Layout }
+import ./layout { Layout, Piece }
 import ./options { Options }
 import ./repeats
 import ./returns
@@ -87,6 +87,7 @@ fn best_trial(
     if not trial.cut.all(other => trial.is_intact(other, compare)) { continue }
     trial.share_between_cycles(compare)
     strays = trial.absorb_slivers(layout, compare) else continue
+    if trial.splits_a_hold() { continue }
     if strays == 0 { return trial }
     if first is none { first = trial }
   }
@@ -263,6 +264,26 @@ fn Trial.absorb_slivers(
   }
 
   strays
+}
+
+// The search gives a steady member all of its hold that's free, so a hold is never two sections. A
+// trial can undo that, by cutting a member down to a piece of a hold or freeing the frames beside
+// one.
+fn Trial.splits_a_hold(self) -> Bool {
+  any at in 1..@layout.pieces.size {
+    (before, after) = (@layout.pieces[at - 1], @layout.pieces[at])
+    @takes_part_of_hold(before, after) or @takes_part_of_hold(after, before)
+  }
+}
+
+// Whether a steady member's hold goes on into a neighbor that's steady too, or that's free and so
+// may be cut down until it is.
+fn Trial.takes_part_of_hold(self, member: Piece, neighbor: Piece) -> Bool {
+  hold = @holds.at(member.span.start)
+  member.family is not none
+    and hold.contains(member.span)
+    and hold.overlaps(neighbor.span)
+    and (neighbor.family is none or hold.contains(neighbor.span))
 }
 
 // Finds a new center's repeats in the regions, around its family's members and some other places.

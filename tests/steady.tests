@@ -1,0 +1,60 @@
+// Draws steady stretches, such as silences, among other passages.
+import random
+import refrain { Options }
+import ./model { expect_rules, span }
+import ./songs { draw_any_options, draw_song, draw_style, same_note }
+
+fn expect_unsplit(frames: [Int], options: Options) {
+  found = refrain.find(frames, options, same_note)
+  expect_rules(found, frames, options, same_note)
+  for at in 1..found.sections.size {
+    both = frames[found.sections[at - 1].span.start..found.sections[at].span.end]
+    expect both.any(chord => chord != both[0])
+  }
+}
+
+test "a held chord is never more than one section" (seed: u32) {
+  var rng = random.new(seed)
+  style = draw_style(edit rng)
+  var frames = draw_song(style, edit rng).frames
+  for _ in 0..rng.between(1, 4) {
+    (at, chord) = (rng.below(frames.size + 1), rng.below(style.chords))
+    frames = frames[..at] + List.filled(rng.between(2, 30), chord) + frames[at..]
+  }
+
+  expect_unsplit(frames, draw_any_options(edit rng))
+}
+
+test "trimming a family doesn't split a held chord" {
+  (song, threshold, min_length, max_stretch) = each(
+    ("cccccffdhffccffdhffffccccccffffffffhfffffffffffffffcccccc", 0.7, 5, 1.5),
+    ("ccbbaaddddaaddddbbaabbbbaaaaaaaacaabdaccbbaaddaabbabbbdddaaddddaab", 0.6, 3, 2.0),
+    ("aabcccddaaddddbbcccbddbb", 0.9, 2, 2.0),
+    ("bbcbabbdcbbbbda", 0.8, 2, 1.2),
+  )
+
+  expect_unsplit(song.bytes.map(chord => Int(chord)), Options {
+    threshold,
+    min_length,
+    max_stretch,
+  })
+}
+
+fn closeness(a: F64, b: F64) -> F64 { -(a - b).abs() }
+
+fn noise(count: Size, level: F64, edit rng: random.Rng) -> List<F64> {
+  List.filled_by(count, _ => level * (rng.float() - 0.5))
+}
+
+test "a noisy silence isn't a run of repeats" (seed: u32) {
+  var rng = random.new(seed)
+  before = noise(rng.below(12), 6.0, edit rng)
+  silence = noise(rng.between(4, 60), 1.0, edit rng)
+  frames = before + silence + noise(rng.below(12), 6.0, edit rng)
+  found =
+    refrain.find(frames, Options { threshold: -1.0, min_length: rng.between(2, 8) }, closeness)
+  labels = found.sections
+    .filter(section => span(before.size, before.size + silence.size).contains(section.span))
+    .map(section => section.label)
+  expect Set.of(labels).size == labels.size
+}
