@@ -3,6 +3,10 @@
 ## Open questions
 - **May a return lack frames at both ends?** The owner's rule says its start or its end. Here it may
   lack fewer than `min_length` at each, so long as more than half of the passage comes back.
+- **May a silence make up its length with the notes beside it?** Here it may, since they look just like
+  wrong notes at the end of a varied return. So at a threshold of 0.8, `aaaabcdeaaaaaaa` is A B A, with
+  `aaaab` as the first A, though 7 is more than 1.5 times 4. Refusing that also lost a real chorus in
+  tests/chords.tests.
 
 ## Rules that must always hold
 1. Every frame is in exactly one section, and the sections are in order.
@@ -35,7 +39,9 @@
   they may beside any repeat.
 - Cycles that follow each other directly are cut at the point where their repetition is first seen.
   Cycles shorter than `min_length` are grouped.
-- A steady stretch matches only other whole steady stretches, within `max_stretch` of its length.
+- A steady stretch matches only other whole steady stretches, within `max_stretch` of its length. As
+  in any repeat, a few frames may be flaws, and they count toward the length.
+- A family isn't trimmed if that would split a steady stretch.
 - Neighboring passages that never come back are one section.
 - Fewer than `min_length` frames beside a repeat join a neighboring section. They stay a section of
   their own if that would take a family outside the threshold or `max_stretch`.

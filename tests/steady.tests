@@ -58,3 +58,19 @@ test "a noisy silence isn't a run of repeats" (seed: u32) {
     .map(section => section.label)
   expect Set.of(labels).size == labels.size
 }
+
+test "two silences share a label if their lengths are within max_stretch, and neither is cut" {
+  (first, second, threshold) = (each(4..=12), each(4..=20), each(0.8, 1.0))
+  frames = List.filled(first, 0) + [1, 2, 3, 4] + List.filled(second, 0)
+  found = refrain.find(frames, Options { threshold, min_length: 4 }, same_note)
+  for silence in [span(0, first), span(first + 4, frames.size)] {
+    expect found.sections.any(section => section.span.contains(silence))
+  }
+
+  // Under a lower threshold, the shorter one may make up its length with notes that count as flaws.
+  if 2 * max(first, second) <= 3 * min(first, second) {
+    expect found.form() == "A B A"
+  } else if threshold == 1.0 {
+    expect found.form() == "A"
+  }
+}
