@@ -23,6 +23,10 @@ table Step | first: Int | second: Int {
   faster   | 2          | 1
 }
 
+// Similarities that are multiplied by this can't overflow in a sum over any two spans. It's a power
+// of two, so their sums keep their order.
+const shrink = 1.0 / F64(1 << 60)
+
 // The last step of the best alignment to each reachable cell of one row.
 type TraceRow { first_column: Int, steps: List<Step> }
 
@@ -79,7 +83,9 @@ fn follow(
   claim if succeeds { is_path(result.pairs, first, second) }
   claim if succeeds { is_scored(result, first, second, compare) }
 
-  trace = best_steps(first, second, compare)
+  trace = best_steps(first, second, 1.0, compare)
+    else best_steps(first, second, shrink, compare)
+    else panic("no finite similarity is too large once it's shrunk")
   var pairs = List<Pair>(), terms = List<Term>()
   var row = first.length(), column = second.length()
   while row > 0 {
@@ -129,13 +135,15 @@ fn follow(
 
 // A cell is a count of the frames used from each passage. Each step's weights add up to the frames
 // that it uses, so all alignments have the same total weight, and the best sum is the best mean.
+// Returns none if a similarity times `scale` is so large that a sum might overflow.
 fn best_steps(
   first: Span,
   second: Span,
+  scale: F64,
   compare: pure fn(Int, Int) -> F64 fails NotFinite,
-) -> List<TraceRow> {
-  claim if succeeds {
-    every at, each in result { leads_back(each, at + 1) }
+) -> List<TraceRow>? {
+  claim if succeeds and result is some(rows) {
+    every at, each in rows { leads_back(each, at + 1) }
   }
 
   (height, width) = (first.length(), second.length())
@@ -151,7 +159,8 @@ fn best_steps(
 
     // A step of two pairs can pass through a cell just outside them.
     for column in max(low - 1, 1)..=min(high + 1, width) {
-      values[column] = compare(first.start + row - 1, second.start + column - 1)
+      values[column] = scale * compare(first.start + row - 1, second.start + column - 1)
+      if values[column].abs() > shrink * F64.max_value() { return none }
     }
 
     var steps = List<Step>()

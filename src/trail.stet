@@ -28,10 +28,14 @@ pub fn starting_at(row: Int, column: Int) -> Trail {
   Trail { score: 0.0, start_row: row, start_column: column, misses: 0 }
 }
 
+// Larger gains could add up to infinity, and a trail would then gain nothing by going on.
+const max_gain = 1e280
+
 // How far a similarity is above the threshold. The slack lets a run that's exactly at the threshold
 // still grow. It only widens the search, since an alignment has the last word.
 pub fn gain_of(similarity: F64, options: Options) -> F64 {
-  similarity - options.threshold + (options.threshold.abs() * 1e-9 + F64.smallest_normal())
+  gain = similarity - options.threshold + (options.threshold.abs() * 1e-9 + F64.smallest_normal())
+  gain.clamp(-max_gain, max_gain)
 }
 
 pub fn is_match(similarity: F64, options: Options) -> Bool { gain_of(similarity, options) > 0.0 }

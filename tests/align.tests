@@ -39,6 +39,18 @@ test "a mean doesn't overflow" {
   expect (try align(frames, span(0, 2), span(2, 4), (a, _) => a)).similarity == 0.0
 }
 
+// Multiplying by a power of two is exact, so it can't change which path is best.
+test "the best alignment is found even where its sum would overflow" (seed: u16) {
+  var rng = random.new(seed)
+  frames = List.filled_by(40, _ => rng.float())
+  (first, second) = (span(0, rng.between(10, 20)), span(20, 20 + rng.between(10, 20)))
+  (offset, scale) = (rng.float(), 2.0.powi([-900, 1010, 1023][rng.below(3)]))
+  plain = try align(frames, first, second, (a, b) => lopsided(a, b) + offset)
+  scaled = try align(frames, first, second, (a, b) => (lopsided(a, b) + offset) * scale)
+  expect scaled.pairs == plain.pairs
+  expect (scaled.similarity / scale).is_near(plain.similarity, 1e-12)
+}
+
 test "a similarity that isn't finite is reported" {
   bad = each(F64.nan(), F64.infinity(), -F64.infinity())
   expect align([1, 2], span(1, 2), span(0, 1), (_, _) => bad) fails NotFinite {

@@ -316,11 +316,17 @@ test "the rules hold for any table" (seed: u16, min_length: ShortLength) {
 }
 
 test "the largest floats can stand for always and never" {
-  frames = "abcdeVWXYZabcde01234VWXYZ".bytes
+  song = each(
+    "abcde VWXYZ abcde 01234 VWXYZ",
+    "abcdefgh 0123 abbcdeffgh 4567 abcdefgh",
+    "abcde abcde abcde abcde",
+  )
+  text = song.replace(" ", "")
   options = Options { threshold: 0.5, min_length: 4 }
   (alike, unlike) = (each(1.0, F64.max_value()), each(0.0, -F64.max_value()))
-  found = refrain.find(frames, options, (a, b) => if a == b { alike } else { unlike })
-  expect found.families.count(family => not family.repeats.is_empty()) == 2
+  found = refrain.find(text.bytes, options, (a, b) => if a == b { alike } else { unlike })
+  expect found.sections.map(section => text[section.span.start..section.span.end]).join(" ") == song
+  expect found.form() == refrain.find(text.bytes, options, same).form()
 }
 
 test "no finite similarity or threshold causes a panic" (
