@@ -166,6 +166,8 @@ fn best_steps(
     var steps = List<Step>()
     for column in low..=high {
       invariant steps.size == column - low
+
+      // This is why a walk back along the steps uses up both passages together.
       invariant every at, step in steps { is_reachable(row - step.first, low + at - step.second) }
 
       value = values[column]

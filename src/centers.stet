@@ -19,11 +19,7 @@ pub fn ranked(
 
   var standings = members.map(span => Standing { span })
   for later in 0..members.size {
-    invariant every each in standings { members.has(each.span) }
-
     for earlier in 0..later {
-      invariant every each in standings { members.has(each.span) }
-
       found = alignment.as_repeats(members[earlier], members[later], options, compare) else continue
       for at in [earlier, later] {
         standings[at].repeats += 1

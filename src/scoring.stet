@@ -166,10 +166,6 @@ pub proof fn swapping_keeps_terms(pairs: [Pair], swapped: [Pair]) {
       identical(terms_of(swapped, scores), terms_of(pairs, scores))
     }
   }
-
-  prove every at in 0..pairs.size {
-    identical(weight_of(swapped[at], swapped), weight_of(pairs[at], pairs))
-  }
 }
 
 pub proof fn table_gives_true_mean<T: Any>(

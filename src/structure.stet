@@ -84,7 +84,6 @@ pub fn of(
       label < families.size and families[label].representative == span
     }
 
-    invariant every label, family in families { labels.get(family.representative) == label }
     invariant every i in 0..at { labels.get(representatives[i]) == sections[i].label }
     invariant every label in 0..families.size {
       any i in 0..at { sections[i].label == label }
@@ -96,7 +95,6 @@ pub fn of(
 
     invariant every section in sections { section.label < families.size }
     invariant is_labeled_in_order(sections)
-    invariant are_scored(sections, families, compare)
 
     (span, representative) = (piece.span, representatives[at])
     label = labels.get_or_insert(representative, families.size)
@@ -120,9 +118,6 @@ pub fn of(
   } by {
     if sections.find_where(section => section.label == label) is some(member) {
       prove representatives[member] == family.representative
-      prove any at, piece in layout.pieces {
-        piece.span == representatives[member] and representatives[at] == representatives[member]
-      }
     }
   }
 
@@ -233,14 +228,6 @@ pub proof fn excerpt_comes_back(found: Structure, options: Options) {
   require every section in found.sections { belongs(section, found.families, options) }
 
   claim if found.excerpt() returns some(excerpt) { comes_back(excerpt, found) }
-
-  prove every label, family in found.families {
-    if not family.repeats.is_empty() { comes_back(family.representative, found) }
-  } by {
-    prove any other in found.sections {
-      other.label == label and other.span != family.representative
-    }
-  }
 }
 
 pub proof fn spans_are_inside(found: Structure, size: Int) {
@@ -248,13 +235,4 @@ pub proof fn spans_are_inside(found: Structure, size: Int) {
 
   claim every section in found.sections { section.span.end <= size }
   claim every family in found.families { family.representative.end <= size }
-
-  prove every back in 0..found.sections.size {
-    found.sections[found.sections.size - 1 - back].span.end <= size
-  }
-
-  prove every at, section in found.sections { section.span.end <= size } by {
-    back = found.sections.size - 1 - at
-    prove found.sections[found.sections.size - 1 - back].span.end <= size
-  }
 }
