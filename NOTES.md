@@ -3,10 +3,10 @@
 ## Open questions
 - **May a return lack frames at both ends?** The owner's rule says its start or its end. Here it may
   lack fewer than `min_length` at each, so long as more than half of the passage comes back.
-- **May a silence make up its length with the notes beside it?** Here it may, since they look just like
-  wrong notes at the end of a varied return. So at a threshold of 0.8, `aaaabcdeaaaaaaa` is A B A, with
-  `aaaab` as the first A, though 7 is more than 1.5 times 4. Refusing that also lost a real chorus in
-  tests/chords.tests.
+- **May a silence make up its length with the notes beside it?** Here it may, since they look just
+  like wrong notes at the end of a varied return. So at a threshold of 0.8, `aaaabcdeaaaaaaa` is A B
+  A, with `aaaab` as the first A, though 7 is more than 1.5 times 4. Refusing that also lost a real
+  chorus in tests/chords.tests.
 
 ## Rules that must always hold
 1. Every frame is in exactly one section, and the sections are in order.
@@ -47,5 +47,7 @@
   their own if that would take a family outside the threshold or `max_stretch`.
 - Labels go by first appearance, and AA follows Z. A tie for representative or excerpt goes to the
   one that appears first.
+- In a streak, a similarity counts as at most 1e280 from the threshold. Members whose similarities
+  add up to more than the largest float are tied for representative.
 - An empty sequence has no sections.
 - Options outside their ranges, and spans past the end of the frames, are the caller's bug, and panic.

@@ -85,25 +85,53 @@ pairs of frames are compared more than once.
 
 ## What's proved
 
-For every call of `find` that returns:
+The proofs are checked for frames of Int, with any options and any similarity function. They're about
+calls that return an answer, and don't say that a call ends, or that it doesn't panic or fail.
+
+For `find`:
 - The sections cover the frames exactly, in order, with no gap, overlap or empty section.
-- The excerpt is the representative of a family that has repeats, and no family's repeats cover more
-  frames. It's none only if no family has any.
+- A family lists exactly the sections with its label, and its representative is one of them. Labels
+  go by first appearance.
+- The excerpt is a section, and another that lies apart from it has the same label. No family's
+  repeats cover more frames than its own, and a tie goes to the first. It's none only if no family has
+  any repeats.
 
-`align` is also proved never to return an alignment for passages that overlap. The proofs are checked
-for frames of Int.
+For every alignment, from `find` or `align`:
+- The two passages don't overlap. `align` returns none just if they do, or if one is more than twice
+  as long as the other.
+- The pairs run from both passages' first frames to their last, skip no frame, never go back, and
+  never run at more than twice the pace.
+- Your function gave each pair a finite score, and `similarity` is the mean of those over the frames
+  of both passages. That's the mean as floats work it out, and its rounding error isn't bounded, except
+  that it always lies between the lowest score and the highest.
 
-**Checked on every call:** each section either is its label's representative, or lies apart from it,
-is within `max_stretch` of it, and has an alignment whose reported similarity meets the threshold.
-It's proved that `find` returns nothing else. A bug in the search would panic instead.
+**Checked on every call:** each section either is its label's representative, or is within
+`max_stretch` of it and has an alignment to it whose similarity meets the threshold. It's proved that
+`find` returns nothing else. A bug in the search would panic instead. Options and spans that are out
+of range panic too.
+
+No proof says that any repeat is found, and one section for the whole sequence would satisfy them all.
 
 **Only tested:**
-- An alignment pairs every frame in order, its similarity is that of its pairs, and no other scores
-  higher. The tests compare it with every possible path between short passages.
-- A family lists exactly the sections with its label, and its representative is the most typical.
+- No other alignment scores higher. The tests compare it with every possible path between short
+  passages, and scale longer ones up to the largest floats.
+- A representative is the most typical of its family, a repeated section has at least `min_length`
+  frames, and neighbors that never come back are one section.
 - The repeats are found. The tests recover every form of up to seven sections and four labels whose
   parts can be told apart, forms under noise and changes of pace, and sequences of 12,000 frames.
 - A return that lacks a short lead-in or tail gets its family's label. The tests draw songs and
   cycles that share such frames, and put a wrong note at each place in the return.
-- A steady stretch or a slow drift isn't a repeat of itself.
-- A similarity that isn't finite is reported, and no finite one causes a panic.
+- Songs whose parts share a few chords come out no worse than they do now, which isn't always right.
+  tests/chords.tests counts the faults in 3,600 such songs, with parts of 8 to 12 chords and a
+  `min_length` of 4 chords:
+
+  | Chords in use | A chorus is labeled apart | Parts are merged or mistaken | There's a stray section |
+  |-|-|-|-|
+  | 12 | up to 1 in 100 | up to 1 in 100 | 3 to 10 in 100 |
+  | 6 | 4 to 7 | 14 to 17 | 36 to 63 |
+  | 4 | 13 | 47 | 92 |
+
+- A steady stretch is never two sections, and neither it nor a slow drift is a repeat of itself.
+- Your function always gets the earlier frame first, and never a frame and itself.
+- Any answer of your function that isn't finite is reported, and no finite one causes a panic. The
+  tests spoil each pair of frames in turn. A pair that's never compared can't be reported.
