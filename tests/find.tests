@@ -53,6 +53,13 @@ fn expect_form(song: Str, form: Str, min_length: Size = 4, threshold: F64 = 0.8)
     == List.filled_by(words.size, at => "{names[at]}:{words[at]}").join(" ")
 }
 
+test "a wrong note doesn't cut a verse that's heard twice in two" {
+  verse = "abcdefghijklmnopqrst"
+  expect_form("{verse} 0123 abcdefg?ijklmnopqrst", "A B A", threshold: 0.9)
+  expect_form("{verse} 0123 abcde??hijklmnopqrst", "A B A")
+  expect excerpt_of("{verse}0123abcde??hijklmnopqrst") == "0..20 {verse}"
+}
+
 const double_chorus = "abcdefxy MNOPQRST abcdefxy MNOPQRST 012345xy MNOPQRST MNOPQRST"
 
 test "a chorus that comes back without the others' lead-in keeps their label" {
