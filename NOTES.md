@@ -29,6 +29,7 @@
   So a representative isn't tested against itself.
 - A difference of `min_length` frames in a row ends a repeat, even if the mean would still pass.
 - Parts that only ever occur together are one section, so verse, refrain, verse, refrain is A A.
+  That holds with a flaw between them too, if the whole still meets the threshold.
 - A passage is divided where a part of it occurs at least a quarter more often than the whole, if
   that leaves a rest of at least `min_length`. It isn't divided just because of varied returns that
   lack its lead-in or tail.

@@ -3,6 +3,7 @@
 import ./alignment
 import ./centers
 import ./holds { Holds }
+import ./joins
 import ./layout { Layout }
 import ./margins
 import ./options { Options }
@@ -48,7 +49,11 @@ pub fn find(
       }
     }
 
-    if layout.centers.size == count { return layout }
+    if layout.centers.size == count {
+      joins.join_all(edit layout, search.holds, options, compare)
+      return layout
+    }
+
     margins.trim(edit layout, count, search.holds, options, compare)
     search.free = layout.free_regions(options.min_length)
   }

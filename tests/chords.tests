@@ -61,16 +61,16 @@ fn faults_in(style: Style) -> Faults {
 // Each style, with the counts that the search gets now. Lower a count when the search improves.
 const limits: List<(Style, Faults)> = [
   (Style { chords: 12 }, Faults(0, 0, 3, 10)),
-  (Style { chords: 12, lead_in: 2 }, Faults(1, 1, 3, 19)),
-  (Style { chords: 12, tail: 2 }, Faults(1, 0, 2, 24)),
-  (Style { chords: 12, lead_in: 1, tail: 1 }, Faults(2, 0, 0, 15)),
-  (Style { chords: 12, lead_in: 2, is_varied: true }, Faults(3, 1, 3, 31)),
-  (Style { chords: 6 }, Faults(11, 2, 51, 107)),
-  (Style { chords: 6, lead_in: 2 }, Faults(12, 0, 41, 158)),
-  (Style { chords: 6, tail: 2 }, Faults(17, 2, 47, 163)),
-  (Style { chords: 6, lead_in: 1, tail: 1 }, Faults(16, 0, 44, 142)),
-  (Style { chords: 6, lead_in: 2, is_varied: true }, Faults(21, 1, 42, 169)),
-  (Style { chords: 6, frames_per_bar: 2, lead_in: 2 }, Faults(18, 1, 49, 188)),
+  (Style { chords: 12, lead_in: 2 }, Faults(1, 1, 3, 18)),
+  (Style { chords: 12, tail: 2 }, Faults(1, 0, 2, 23)),
+  (Style { chords: 12, lead_in: 1, tail: 1 }, Faults(2, 0, 0, 14)),
+  (Style { chords: 12, lead_in: 2, is_varied: true }, Faults(3, 1, 3, 30)),
+  (Style { chords: 6 }, Faults(11, 2, 51, 105)),
+  (Style { chords: 6, lead_in: 2 }, Faults(12, 0, 41, 157)),
+  (Style { chords: 6, tail: 2 }, Faults(17, 2, 47, 162)),
+  (Style { chords: 6, lead_in: 1, tail: 1 }, Faults(16, 0, 45, 141)),
+  (Style { chords: 6, lead_in: 2, is_varied: true }, Faults(21, 1, 42, 168)),
+  (Style { chords: 6, frames_per_bar: 2, lead_in: 2 }, Faults(18, 1, 49, 185)),
   (Style { chords: 4, lead_in: 2 }, Faults(38, 7, 142, 275)),
 ]
 
