@@ -234,6 +234,15 @@ test "a repeat may be 1.5 times as long unless the caller says otherwise, and no
     == "A:abcdefgh0123abbcddeeffggh"
 }
 
+test "a streak that bends too far doesn't hide an exact repeat" {
+  options = Options { threshold: 1.0, min_length: 4, max_stretch: 1.0 }
+  expect refrain.find("abcdefghijkl0123abcdefghijkkl".bytes, options, same).excerpt() == span(0, 11)
+
+  // What follows the chorus comes back at half its pace, which is too slow.
+  expect outline("WXYZabcdefghijkl0123WXYZaabbccddeeffgghhiijjkkll", threshold: 1.0)
+    .starts_with("A:WXYZa B:bcdefghijkl0123 A:WXYZa")
+}
+
 test "options outside their ranges panic" {
   sim.allow_panics(1)
   (threshold, min_length, max_stretch) = each(
