@@ -373,12 +373,33 @@ test "no exact repeat is left among the sections that are said not to come back"
     frames.push(u8((frames[at] + rng.between(1, letters - 1)) % letters))
   }
 
-  found = refrain.find(frames, Options { threshold: 1.0, min_length }, same)
+  expect_none_overlooked(frames, Options { threshold: 1.0, min_length })
+}
 
+test "nor is one left among held notes, at any limit on pace" (seed: u32, min_length: ShortLength) {
+  var rng = random.new(seed), frames = List<u8>()
+  parts = List.filled_by(3, _ => List.filled_by(rng.between(2, 12), _ => u8(rng.below(8))))
+  for _ in 0..rng.between(2, 5) {
+    chance_to_hold = rng.float()
+    for note in parts[rng.below(3)] { frames.grow_by(1 + Int(rng.chance(chance_to_hold)), note) }
+  }
+
+  max_stretch = [1.0, 1.1, 1.5, 2.0][rng.below(4)]
+  expect_none_overlooked(frames, Options { threshold: 1.0, min_length, max_stretch })
+}
+
+// A piece of a hold isn't expected to match, since holds only match whole.
+fn expect_none_overlooked(frames: [u8], options: Options) {
+  length = options.min_length
   var first_seen = Map<List<u8>, Int>()
-  for family in found.families.filter(each => each.repeats.is_empty()) {
-    for start in family.representative.start..=family.representative.end - min_length {
-      expect start - first_seen.get_or_insert(frames[start..start + min_length], start) < min_length
+  for family in refrain.find(frames, options, same).families {
+    if not family.repeats.is_empty() { continue }
+    for start in family.representative.start..=family.representative.end - length {
+      is_held = frames[max(start - 1, 0)..start] == [frames[start]]
+        or frames.get(start + length) == frames[start]
+      passage = frames[start..start + length]
+      if is_held and passage.all(note => note == passage[0]) { continue }
+      expect start - first_seen.get_or_insert(passage, start) < length
     }
   }
 }

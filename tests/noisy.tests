@@ -25,6 +25,10 @@ fn random_direction(edit rng: random.Rng) -> List<F64> {
 fn perform(keys: [List<F64>], edit rng: random.Rng) -> List<List<F64>> {
   length = keys.size * frames_per_key * rng.between(88, 115) / 100
   bend = (rng.float() - 0.5) * 0.3
+  glide(keys, length, bend, edit rng)
+}
+
+fn glide(keys: [List<F64>], length: Size, bend: F64, edit rng: random.Rng) -> List<List<F64>> {
   List.filled_by(length, frame => {
     progress = (F64(frame) + 0.5) / F64(length)
     position = (progress + bend * progress * (1.0 - progress)) * F64(keys.size - 1)
@@ -55,4 +59,14 @@ test "a form is recovered through noise and changes of pace" {
   expect_rules(found, frames, options, (a, b) => dot(a, b))
   expect found.form().replace(" ", "") == form
   for at, section in found.sections { expect (section.span.end - ends[at]).abs() <= 3 }
+}
+
+test "noise doesn't lose a repeat whose pace is even, however tight the limit on pace" {
+  set_time_limit(120s)
+  var rng = random.new(each(0..40))
+  keys = List.filled_by(8, _ => random_direction(edit rng))
+  frames = List.filled_by(6, _ => glide(keys, 80, 0.0, edit rng)).join([])
+  options = Options { threshold: 0.75, min_length: 40, max_stretch: each(1.0, 1.02) }
+  found = refrain.find(frames, options, (a, b) => dot(a, b))
+  expect found.families.any(family => family.repeats.size == 5)
 }
