@@ -10,7 +10,7 @@ import ./options { Options }
 import ./repeats
 import ./returns { Reading }
 import ./span { Span, common }
-import ./streaks
+import ./streaks { Pace }
 import ./table { NotFinite }
 import ./trail
 
@@ -34,9 +34,10 @@ pub fn find(
   }
 
   // A strong streak can hide a weak one beside it, so what's left free is searched again.
+  var pace = Pace.varied
   loop {
     count = layout.centers.size
-    passages = streaks.passages(search.free, search.holds, options, compare)
+    passages = streaks.passages(search.free, pace, search.holds, options, compare)
     var tried = Set<Span>()
     for passage in passages {
       while search.seeds_in(passage).first_where(each => not tried.has(each)) is some(seed) {
@@ -49,13 +50,16 @@ pub fn find(
       }
     }
 
-    if layout.centers.size == count {
+    if layout.centers.size > count {
+      margins.trim(edit layout, count, search.holds, options, compare)
+      (search.free, pace) = (layout.free_regions(options.min_length), :varied)
+    } else if pace is :varied and not passages.is_empty() {
+      // A streak that bends too far to be a repeat can still hide an even one.
+      pace = :even
+    } else {
       joins.join_all(edit layout, search.holds, options, compare)
       return layout
     }
-
-    margins.trim(edit layout, count, search.holds, options, compare)
-    search.free = layout.free_regions(options.min_length)
   }
 }
 

@@ -26,7 +26,14 @@ pub fn find(
   var matches = List<Match>()
   for region in regions.flat_map(each => each.without(passage)) {
     if region.length() < options.min_length { continue }
-    for rough in trails_across(passage, 0, region, options, compare) {
+    for best in trails_across(passage, 0, region, options, compare) {
+      // A trail that bends too far may have won only narrowly over an even one.
+      rough = if options.allows_pace(passage, best.span) {
+        best
+      } else {
+        even_match(passage, best.span.end, region, options, compare) else continue
+      }
+
       span = with_whole_holds(rough.span, passage, region, holds) else continue
       if span.length() >= options.min_length and options.allows_pace(passage, span) {
         matches.push(Match { ..rough, span })
@@ -114,6 +121,27 @@ fn trails_across(
   }
 
   by_end.values()
+}
+
+// Follows the passage frame for frame, up to `end`. Returns the match if that gains anything.
+fn even_match(
+  passage: Span,
+  end: Size,
+  region: Span,
+  options: Options,
+  compare: pure fn(Int, Int) -> F64 fails NotFinite,
+) -> Match? {
+  start = end - passage.length()
+  if start < region.start { return none }
+  var path = trail.starting_at(passage.start, start)
+  for i in 0..passage.length() {
+    gain = trail.gain_of(compare(passage.start + i, start + i), options)
+    path = trail.advance_evenly(path, gain, options).best
+    if not path.is_alive() { return none }
+  }
+
+  if path.score <= 0.0 { return none }
+  Match { part: passage, span: Span { start, end }, score: path.score }
 }
 
 // Lists, in order, the cells of the next row that a step from this one can touch.

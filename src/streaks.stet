@@ -9,6 +9,9 @@ import ./trail { Cell, Trail, empty_cell, no_trail }
 // several times in a row.
 data Streak { earlier: Span, later: Span, score: F64 }
 
+// Whether a streak may bend where the pace changes.
+pub type Pace = varied | even
+
 // Short streaks can be nearly as many as the table's cells, so those that have ended are passed on
 // after this many rows.
 const rows_per_batch = 64
@@ -16,12 +19,13 @@ const rows_per_batch = 64
 // Returns the passages that the streaks show to be repeated, with the best supported first.
 pub fn passages(
   regions: [Span],
+  pace: Pace,
   holds: Holds,
   options: Options,
   compare: pure fn(Int, Int) -> F64 fails NotFinite,
 ) -> List<Span> {
   var support = Map<Span, F64>()
-  visit_all(regions, holds, options, compare, streak => {
+  visit_all(regions, pace, holds, options, compare, streak => {
     // If the two sides overlap, the passage is one period, from either end.
     (earlier, later) = (streak.earlier, streak.later)
     first = Span { start: earlier.start, end: min(earlier.end, later.start) }
@@ -40,19 +44,23 @@ pub fn passages(
 // Visits the streaks whose sides each lie in one of the regions, which have to be in order.
 fn visit_all(
   regions: [Span],
+  pace: Pace,
   holds: Holds,
   options: Options,
   compare: pure fn(Int, Int) -> F64 fails NotFinite,
   visit: fn(Streak),
 ) {
   for at, rows in regions {
-    for columns in regions[at..] { visit_block(rows, columns, holds, options, compare, visit) }
+    for columns in regions[at..] {
+      visit_block(rows, columns, pace, holds, options, compare, visit)
+    }
   }
 }
 
 fn visit_block(
   rows: Span,
   columns: Span,
+  pace: Pace,
   holds: Holds,
   options: Options,
   compare: pure fn(Int, Int) -> F64 fails NotFinite,
@@ -89,7 +97,11 @@ fn visit_block(
       }
 
       diagonal = cell.best
-      left = trail.advance(entering, gain, left, cell, 1.0, options)
+      left = match pace {
+        :varied => trail.advance(entering, gain, left, cell, 1.0, options)
+        :even => trail.advance_evenly(entering, gain, options)
+      }
+
       cell = left
       if gain > 0.0 { offer(edit by_start, left.best, row, column, options) }
     }

@@ -8,6 +8,7 @@ fn sides(text: Str, threshold: F64 = 0.7) -> List<Text> {
   var found = List<Text>()
   visit_all(
     [Span { start: 0, end: text.size }],
+    :varied,
     holds_in(text, threshold),
     Options { threshold, min_length: 4 },
     (i, j) => same_at(text, i, j),
@@ -36,6 +37,7 @@ test "a passage that's repeated in a row is cut to one period" {
   options = Options { threshold: 0.7, min_length: 4 }
   found = passages(
     [Span { start: 0, end: 15 }],
+    :varied,
     holds_in(text, 0.7),
     options,
     (i, j) => same_at(text, i, j),

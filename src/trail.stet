@@ -40,6 +40,11 @@ pub fn gain_of(similarity: F64, options: Options) -> F64 {
 
 pub fn is_match(similarity: F64, options: Options) -> Bool { gain_of(similarity, options) > 0.0 }
 
+// Steps diagonally into a cell, and leaves no way to go on but diagonally.
+pub inline fn advance_evenly(entering: Trail, gain: F64, options: Options) -> Cell {
+  Cell { gain, entering: no_trail, best: entering.extended(gain, gain, 2, options) }
+}
+
 // Finds the best way into a cell: diagonally, or by the second half of a step that entered the cell
 // to its left or the one above. A step of two columns earns the mean of its gains, so that a trail
 // has nothing to win by dawdling. A step of two rows earns `tall_weight` times that.
