@@ -345,6 +345,26 @@ test "the largest floats can stand for always and never" {
   expect found.form() == refrain.find(text.bytes, options, same).form()
 }
 
+test "similarities may lie close together, far from zero" {
+  (alike, unlike, threshold) = each((1.0, 1.0 - 1e-9, 1.0 - 2e-10), (1e9 + 1.0, 1e9, 1e9 + 0.8))
+  found = refrain.find(
+    "abcdeVWXYZabcde01234VWXYZ".bytes,
+    Options { threshold, min_length: 4 },
+    (a, b) => {
+      if a == b { alike } else { unlike }
+    },
+  )
+
+  expect found.sections.map(section => Int(section.span.end)) == [5, 10, 15, 20, 25]
+}
+
+test "a repeat that's exactly at a threshold of zero counts" {
+  frames = "abcdefghij0123abcdefghij4567abXdefgYij".bytes
+  options = Options { threshold: 0.0, min_length: 4 }
+  expect refrain.find(frames, options, (a, b) => if a == b { 1.0 } else { -4.0 }).form()
+    == "A B A C A"
+}
+
 test "no finite similarity or threshold causes a panic" (
   drawn: [F64; 5],
   seed: u16,
