@@ -41,10 +41,9 @@ fn glide(keys: [List<F64>], length: Size, bend: F64, edit rng: random.Rng) -> Li
   })
 }
 
-test "a form is recovered through noise and changes of pace" {
-  set_time_limit(120s)
-  form = each("ABACB", "ABCBCDCE", "AABA", "ABABCB", "AAAAAAAA", "ABCADC", "ABACABA")
-  var rng = random.new(each(0..4)), frames = List<List<F64>>(), ends = List<Int>()
+// Returns the frames, and where each section ends.
+fn recording(form: Str, seed: Int) -> (List<List<F64>>, List<Int>) {
+  var rng = random.new(seed), frames = List<List<F64>>(), ends = List<Int>()
   parts = List.filled_by(5, _ => {
     List.filled_by(rng.between(9, 16), _ => random_direction(edit rng))
   })
@@ -54,11 +53,30 @@ test "a form is recovered through noise and changes of pace" {
     ends.push(frames.size)
   }
 
+  (frames, ends)
+}
+
+test "a form is recovered through noise and changes of pace" {
+  set_time_limit(120s)
+  form = each("ABACB", "ABCBCDCE", "AABA", "ABABCB", "AAAAAAAA", "ABCADC", "ABACABA")
+  (frames, ends) = recording(form, each(0..4))
   options = Options { threshold: 0.75, min_length: 16 }
   found = refrain.find(frames, options, (a, b) => dot(a, b))
   expect_rules(found, frames, options, (a, b) => dot(a, b))
   expect found.form().replace(" ", "") == form
   for at, section in found.sections { expect (section.span.end - ends[at]).abs() <= 3 }
+}
+
+// The largest offset still leaves a float about four digits to tell the similarities apart.
+test "the sections are the same on any scale of similarity" {
+  set_time_limit(120s)
+  (frames, _) = recording("ABACB", each(0..2))
+  plain = refrain.find(frames, Options { threshold: 0.75, min_length: 16 }, (a, b) => dot(a, b))
+  (offset, scale) = (each(-1e11, -0.75, 1e4, 1e9, 1e11), each(1e-200, 1.0, 1e200))
+  options = Options { threshold: (0.75 + offset) * scale, min_length: 16 }
+  found = refrain.find(frames, options, (a, b) => (dot(a, b) + offset) * scale)
+  expect found.sections.map(each => (each.span, each.label))
+    == plain.sections.map(each => (each.span, each.label))
 }
 
 test "noise doesn't lose a repeat whose pace is even, however tight the limit on pace" {
