@@ -32,10 +32,12 @@ pub fn starting_at(row: Int, column: Int) -> Trail {
 const max_gain = 1e280
 
 // How far a similarity is above the threshold. The slack lets a run that's exactly at the threshold
-// still grow. It only widens the search, since an alignment has the last word.
+// still grow. It covers the rounding of the threshold and of a sum of gains, and no more, since all
+// of the similarities may lie very close to the threshold.
 pub fn gain_of(similarity: F64, options: Options) -> F64 {
-  gain = similarity - options.threshold + (options.threshold.abs() * 1e-9 + F64.smallest_normal())
-  gain.clamp(-max_gain, max_gain)
+  gain = (similarity - options.threshold).clamp(-max_gain, max_gain)
+  rounding = min(options.threshold.abs() * (4.0 * F64.epsilon()), max_gain) + F64.smallest_normal()
+  gain + (gain.abs() * 1e-9 + rounding)
 }
 
 pub fn is_match(similarity: F64, options: Options) -> Bool { gain_of(similarity, options) > 0.0 }

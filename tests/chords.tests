@@ -66,12 +66,12 @@ const limits: List<(Style, Faults)> = [
   (Style { chords: 12, lead_in: 1, tail: 1 }, Faults(2, 0, 0, 14)),
   (Style { chords: 12, lead_in: 2, is_varied: true }, Faults(3, 1, 3, 30)),
   (Style { chords: 6 }, Faults(11, 2, 51, 105)),
-  (Style { chords: 6, lead_in: 2 }, Faults(12, 0, 41, 157)),
-  (Style { chords: 6, tail: 2 }, Faults(17, 2, 47, 162)),
-  (Style { chords: 6, lead_in: 1, tail: 1 }, Faults(16, 0, 45, 141)),
-  (Style { chords: 6, lead_in: 2, is_varied: true }, Faults(21, 1, 42, 168)),
+  (Style { chords: 6, lead_in: 2 }, Faults(12, 0, 41, 156)),
+  (Style { chords: 6, tail: 2 }, Faults(17, 2, 48, 163)),
+  (Style { chords: 6, lead_in: 1, tail: 1 }, Faults(16, 0, 44, 142)),
+  (Style { chords: 6, lead_in: 2, is_varied: true }, Faults(21, 1, 42, 167)),
   (Style { chords: 6, frames_per_bar: 2, lead_in: 2 }, Faults(18, 1, 49, 185)),
-  (Style { chords: 4, lead_in: 2 }, Faults(38, 7, 142, 275)),
+  (Style { chords: 4, lead_in: 2 }, Faults(39, 7, 141, 275)),
 ]
 
 test "songs whose parts share chords come out no worse than they did" {
