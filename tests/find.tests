@@ -345,6 +345,16 @@ test "the largest floats can stand for always and never" {
   expect found.form() == refrain.find(text.bytes, options, same).form()
 }
 
+test "the largest floats don't make cycles look steady" {
+  frames = List.filled(3, [1, 1, 0, 0, 0, 0, 2, 2, 2, 2]).flat_map(cycle => copy cycle[..])
+  level = each(1.0, F64.max_value())
+  found = refrain.find(frames, Options { threshold: 0.0, min_length: 8 }, (a, b) => {
+    if (a - b).abs() <= 1 { level } else { -level }
+  })
+
+  expect found.excerpt() is not none
+}
+
 test "similarities may lie close together, far from zero" {
   (alike, unlike, threshold) = each((1.0, 1.0 - 1e-9, 1.0 - 2e-10), (1e9 + 1.0, 1e9, 1e9 + 0.8))
   found = refrain.find(
