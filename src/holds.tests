@@ -15,3 +15,13 @@ test "a hold survives a frame that's only far from a few of its frames" {
 test "a slow drift isn't one hold" {
   expect holds_of(List.filled_by(8, i => F64(i) / 2.0)) == ["0..4", "4..8"]
 }
+
+type Level = Int where 0 <= it <= 3
+
+test "the holds don't depend on how large the similarities are" (levels: List<Level>) {
+  [small, plain, large] = [F64.smallest_normal(), 1.0, F64.max_value()].map(size => {
+    find(levels.size, 0.0, (i, j) => if (levels[i] - levels[j]).abs() <= 1 { size } else { -size })
+  }) else panic("there are three")
+
+  expect small.of_frame == plain.of_frame and large.of_frame == plain.of_frame
+}
