@@ -2,6 +2,7 @@
 // but nothing has gone away and come back, so it has to count as a single passage.
 import ./span { Span }
 import ./table { NotFinite }
+import ./trail
 
 // For each frame, the hold that it's in. Where the sequence keeps changing, that's just the frame.
 pub type Holds { of_frame: List<Span> }
@@ -15,7 +16,7 @@ pub fn find(
   var of_frame = List<Span>(), start = 0
   for next in 1..size {
     var margin = 0.0
-    for frame in start..next { margin += compare(frame, next) - threshold }
+    for frame in start..next { margin += trail.excess_of(compare(frame, next), threshold) }
     if margin < 0.0 {
       of_frame.grow_to(next, Span { start, end: next })
       start = next

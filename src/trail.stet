@@ -28,14 +28,19 @@ pub fn starting_at(row: Int, column: Int) -> Trail {
   Trail { score: 0.0, start_row: row, start_column: column, misses: 0 }
 }
 
-// Larger gains could add up to infinity, and a trail would then gain nothing by going on.
+// Larger gains could add up to infinity, and a sum would then stay there whatever came next.
 const max_gain = 1e280
 
-// How far a similarity is above the threshold. The slack lets a run that's exactly at the threshold
-// still grow. It covers the rounding of the threshold and of a sum of gains, and no more, since all
-// of the similarities may lie very close to the threshold.
+// How far a similarity is above the threshold, limited so that no sum of these can overflow.
+pub fn excess_of(similarity: F64, threshold: F64) -> F64 {
+  (similarity - threshold).clamp(-max_gain, max_gain)
+}
+
+// The excess, with some slack that lets a run that's exactly at the threshold still grow. It covers
+// the rounding of the threshold and of a sum of gains, and no more, since all of the similarities
+// may lie very close to the threshold.
 pub fn gain_of(similarity: F64, options: Options) -> F64 {
-  gain = (similarity - options.threshold).clamp(-max_gain, max_gain)
+  gain = excess_of(similarity, options.threshold)
   rounding = min(options.threshold.abs() * (4.0 * F64.epsilon()), max_gain) + F64.smallest_normal()
   gain + (gain.abs() * 1e-9 + rounding)
 }
