@@ -59,6 +59,11 @@ test "a noisy silence isn't a run of repeats" (seed: u32) {
   expect Set.of(labels).size == labels.size
 }
 
+test "a frame that only just misses doesn't make a silence repeat itself" {
+  frames = List.filled(30, 0.0) + [1.1] + List.filled(30, 0.0)
+  expect refrain.find(frames, Options { threshold: -1.0, min_length: 8 }, closeness).form() == "A"
+}
+
 test "two silences share a label if their lengths are within max_stretch, and neither is cut" {
   (first, second, threshold) = (each(4..=12), each(4..=20), each(0.8, 1.0))
   frames = List.filled(first, 0) + [1, 2, 3, 4] + List.filled(second, 0)
