@@ -64,6 +64,25 @@ test "a frame that only just misses doesn't make a silence repeat itself" {
   expect refrain.find(frames, Options { threshold: -1.0, min_length: 8 }, closeness).form() == "A"
 }
 
+// Unlike bounded noise, this has a frame that falls short every so often.
+test "a silence with normal noise is one section" {
+  set_time_limit(120s)
+  var rng = random.new(each(0..60))
+  frames = List.filled_by(600, _ => 0.28 * rng.normal())
+  options = Options { threshold: -1.0, min_length: rng.between(4, 30) }
+  expect refrain.find(frames, options, closeness).form() == "A"
+}
+
+// The threshold is halfway between a tick and the rest, as README.md advises.
+test "cycles that differ from silence by one tick are still cycles" (seed: u32) {
+  var rng = random.new(seed)
+  (period, count) = (rng.between(8, 40), rng.between(3, 8))
+  var frames = noise(period * count, 0.1, edit rng)
+  for at in 0..frames.size by period { frames[at] += 1.0 }
+  found = refrain.find(frames, Options { threshold: -0.5, min_length: period / 2 }, closeness)
+  expect found.families.any(family => family.repeats.size >= count - 2)
+}
+
 test "two silences share a label if their lengths are within max_stretch, and neither is cut" {
   (first, second, threshold) = (each(4..=12), each(4..=20), each(0.8, 1.0))
   frames = List.filled(first, 0) + [1, 2, 3, 4] + List.filled(second, 0)
