@@ -15,16 +15,33 @@ pub fn find(
 ) -> Holds {
   var of_frame = List<Span>(), start = 0
   for next in 1..size {
-    var margin = 0.0
-    for frame in start..next { margin += trail.excess_of(compare(frame, next), threshold) }
-    if margin < 0.0 {
-      of_frame.grow_to(next, Span { start, end: next })
-      start = next
+    hold = Span { start, end: next }
+    margin = margin_against(hold, next, threshold, compare)
+    if margin >= 0.0 { continue }
+
+    // Noise makes a lone frame fall a little short. An unrelated one, such as a tick, misses by
+    // about as much as the others pass.
+    if next + 1 < size and margin_against(hold, next + 1, threshold, compare) > -2.0 * margin {
+      continue
     }
+
+    of_frame.grow_to(next, hold)
+    start = next
   }
 
   if start < size { of_frame.grow_to(size, Span { start, end: size }) }
   Holds { of_frame }
+}
+
+fn margin_against(
+  hold: Span,
+  later: Int,
+  threshold: F64,
+  compare: pure fn(Int, Int) -> F64 fails NotFinite,
+) -> F64 {
+  var margin = 0.0
+  for frame in hold.start..hold.end { margin += trail.excess_of(compare(frame, later), threshold) }
+  margin
 }
 
 pub fn Holds.size(self) -> Size { @of_frame.size }
