@@ -48,7 +48,7 @@
   their own if that would take a family outside the threshold or `max_stretch`.
 - Labels go by first appearance, and AA follows Z. A tie for representative or excerpt goes to the
   one that appears first.
-- In a streak or a steady stretch, a similarity counts as at most 1e280 from the threshold. Members
-  whose similarities add up to more than the largest float are tied for representative.
+- In a streak or a steady stretch, a similarity counts as at most about 1e280 from the threshold.
+  Members whose similarities add up to more than the largest float are tied for representative.
 - An empty sequence has no sections.
 - Options outside their ranges, and spans past the end of the frames, are the caller's bug, and panic.

@@ -18,10 +18,19 @@ test "a slow drift isn't one hold" {
 
 type Level = Int where 0 <= it <= 3
 
-test "the holds don't depend on how large the similarities are" (levels: List<Level>) {
+fn expect_same_at_any_size(levels: [Level]) {
   [small, plain, large] = [F64.smallest_normal(), 1.0, F64.max_value()].map(size => {
     find(levels.size, 0.0, (i, j) => if (levels[i] - levels[j]).abs() <= 1 { size } else { -size })
   }) else panic("there are three")
 
   expect small.of_frame == plain.of_frame and large.of_frame == plain.of_frame
+}
+
+test "the holds don't depend on how large the similarities are" (levels: List<Level>) {
+  expect_same_at_any_size(levels)
+}
+
+test "nor do they where a long sum ends in a tie" {
+  digits = "3211002020002210000001120000002002020031"
+  expect_same_at_any_size(digits.bytes.map(digit => Level(Int(digit - '0'))))
 }

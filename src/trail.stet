@@ -29,7 +29,8 @@ pub fn starting_at(row: Int, column: Int) -> Trail {
 }
 
 // Larger gains could add up to infinity, and a sum would then stay there whatever came next.
-const max_gain = 1e280
+// It's a power of two, so gains at the limit cancel exactly.
+const max_gain = 2.0.powi(930)
 
 // How far a similarity is above the threshold, limited so that no sum of these can overflow.
 pub fn excess_of(similarity: F64, threshold: F64) -> F64 {
