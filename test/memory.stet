@@ -1,0 +1,26 @@
+// Checks that memory doesn't grow with the square of a passage's length.
+import refrain { Span }
+import tasks
+
+// The limit is loose, so the sizes are such that a table would need several times as much.
+const limits = tasks.Limits { memory: 32 << 20 }
+
+fn same_note(a: Int, b: Int) -> F64 {
+  if a == b { 1.0 } else { 0.0 }
+}
+
+fn aligns_two_long_takes() -> Bool {
+  length = 20_000
+  frames = List.filled_by(2 * length, i => i % length)
+  (first, second) = (Span { start: 0, end: length }, Span { start: length, end: 2 * length })
+  refrain.align(frames, first, second, same_note)?.similarity == 1.0
+}
+
+fn main() -> u8 {
+  if not tasks.isolated(limits: limits, () => aligns_two_long_takes()) {
+    Log.line("the two takes weren't aligned")
+    return 1
+  }
+
+  0
+}
