@@ -1,5 +1,5 @@
 // Checks that memory doesn't grow with the square of a passage's length.
-import refrain { Span }
+import refrain { Options, Span }
 import tasks
 
 // The limit is loose, so the sizes are such that a table would need several times as much.
@@ -16,7 +16,20 @@ fn aligns_two_long_takes() -> Bool {
   refrain.align(frames, first, second, same_note)?.similarity == 1.0
 }
 
+fn finds_cycles(count: Size) -> Bool {
+  frames = List.filled_by(24_000, i => i % (24_000 / count))
+  found = refrain.find(frames, Options { threshold: 0.8, min_length: 20 }, same_note)
+  found.sections.size == count and found.families.size == 1
+}
+
 fn main() -> u8 {
+  for count in [1, 2, 40] {
+    if not tasks.isolated(limits: limits, () => finds_cycles(count)) {
+      Log.line("the form with {count} sections wasn't recovered")
+      return 1
+    }
+  }
+
   if not tasks.isolated(limits: limits, () => aligns_two_long_takes()) {
     Log.line("the two takes weren't aligned")
     return 1
