@@ -3,6 +3,7 @@ import ./options { Options }
 import ./scoring { Term, is_scored, score_of }
 import ./span { Span }
 import ./table { NotFinite }
+import ./trace { Trace, is_reachable }
 
 // The positions of two frames that are lined up, one from each passage.
 pub data Pair { first: Int, second: Int }
@@ -15,20 +16,6 @@ pub data Alignment {
   // with two partners scores their mean.
   similarity: F64,
 }
-
-// An alignment is a series of steps, each of which uses up some frames of both passages.
-table Step | first: Int | second: Int {
-  even     | 1          | 1
-  slower   | 1          | 2
-  faster   | 2          | 1
-}
-
-// Similarities that are multiplied by this can't overflow in a sum over any two spans. It's a power
-// of two, so their sums keep their order.
-const shrink = 1.0 / F64(1 << 60)
-
-// The last step of the best alignment to each reachable cell of one row.
-type TraceRow { first_column: Int, steps: List<Step> }
 
 // Decides whether two passages are repeats of each other, and returns their alignment if they are.
 pub fn as_repeats(
@@ -83,9 +70,7 @@ fn follow(
   claim if succeeds { is_path(result.pairs, first, second) }
   claim if succeeds { is_scored(result, first, second, compare) }
 
-  trace = best_steps(first, second, 1.0, compare)
-    else best_steps(first, second, shrink, compare)
-    else panic("no finite similarity is too large once it's shrunk")
+  var steps = Trace.new(first, second, trace.rows_per_block(first), compare)
   var pairs = List<Pair>(), terms = List<Term>()
   var row = first.length(), column = second.length()
   while row > 0 {
@@ -111,7 +96,7 @@ fn follow(
       identical(terms[at].weight, scoring.weight_of(pair, pairs))
     }
 
-    step = trace[row - 1].steps[column - trace[row - 1].first_column]
+    step = steps.step_into(row, column, compare)
     weight = if step is :even { 2.0 } else { 1.5 }
     for i in reverse row - step.first..row {
       for j in reverse column - step.second..column {
@@ -131,81 +116,6 @@ fn follow(
   prove every at in 0..terms.size { identical(terms[at], scoring.terms_of(pairs, scores)[at]) }
   prove identical(terms, scoring.terms_of(pairs, scores))
   Alignment { pairs, similarity: scoring.mean(terms, F64(first.length() + second.length())) }
-}
-
-// A cell is a count of the frames used from each passage. Each step's weights add up to the frames
-// that it uses, so all alignments have the same total weight, and the best sum is the best mean.
-// Returns none if a similarity times `scale` is so large that a sum might overflow.
-fn best_steps(
-  first: Span,
-  second: Span,
-  scale: F64,
-  compare: pure fn(Int, Int) -> F64 fails NotFinite,
-) -> List<TraceRow>? {
-  claim if succeeds and result is some(rows) {
-    every at, each in rows { leads_back(each, at + 1) }
-  }
-
-  (height, width) = (first.length(), second.length())
-  var trace = List<TraceRow>()
-  var sums = List.filled(width + 1, 0.0), sums_above = copy sums, sums_two_above = copy sums
-  var values = copy sums, values_above = copy sums
-  for row in 1..=height {
-    invariant trace.size == row - 1 and every at, each in trace { leads_back(each, at + 1) }
-
-    // These are the columns that can be reached from the start, and can still reach the end.
-    low = max((row + 1) / 2, width - 2 * (height - row))
-    high = min(2 * row, width - (height - row + 1) / 2)
-
-    // A step of two pairs can pass through a cell just outside them.
-    for column in max(low - 1, 1)..=min(high + 1, width) {
-      values[column] = scale * compare(first.start + row - 1, second.start + column - 1)
-      if values[column].abs() > shrink * F64.max_value() { return none }
-    }
-
-    var steps = List<Step>()
-    for column in low..=high {
-      invariant steps.size == column - low
-
-      // This is why a walk back along the steps uses up both passages together.
-      invariant every at, step in steps { is_reachable(row - step.first, low + at - step.second) }
-
-      value = values[column]
-      var step: Step? = none, sum = 0.0
-      if is_reachable(row - 1, column - 1) {
-        (step, sum) = (:even, sums_above[column - 1] + 2.0 * value)
-      }
-
-      if is_reachable(row - 1, column - 2) {
-        slower = sums_above[column - 2] + 1.5 * (values[column - 1] + value)
-        if step is none or slower > sum { (step, sum) = (:slower, slower) }
-      }
-
-      if is_reachable(row - 2, column - 1) {
-        faster = sums_two_above[column - 1] + 1.5 * (values_above[column] + value)
-        if step is none or faster > sum { (step, sum) = (:faster, faster) }
-      }
-
-      sums[column] = sum
-      steps.push(step else panic("some step leads to every reachable cell"))
-    }
-
-    trace.push(TraceRow { first_column: low, steps })
-    swap(edit sums_two_above, edit sums_above)
-    swap(edit sums_above, edit sums)
-    swap(edit values_above, edit values)
-  }
-
-  trace
-}
-
-fn is_reachable(row: Int, column: Int) -> Bool { row <= 2 * column and column <= 2 * row }
-
-// Each step in the row comes from a cell that can be reached.
-spec fn leads_back(trace: TraceRow, row: Int) -> Bool {
-  every at, step in trace.steps {
-    is_reachable(row - step.first, trace.first_column + at - step.second)
-  }
 }
 
 // The passages lie apart, and neither is more than twice as long as the other.
