@@ -40,6 +40,12 @@ test "trimming a family doesn't split a held chord" {
   })
 }
 
+test "a steady passage isn't trimmed to match a shorter one" {
+  frames = "aababbbbbabbbbbaaabbbaaabbb".bytes.map(chord => Int(chord))
+  found = refrain.find(frames, Options { threshold: 0.9, min_length: 2 }, same_note)
+  expect found.sections.any(section => section.span == span(4, 8))
+}
+
 fn closeness(a: F64, b: F64) -> F64 { -(a - b).abs() }
 
 fn noise(count: Size, level: F64, edit rng: random.Rng) -> List<F64> {
