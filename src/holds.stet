@@ -40,7 +40,7 @@ fn margin_against(
   compare: pure fn(Int, Int) -> F64 fails NotFinite,
 ) -> F64 {
   var margin = 0.0
-  for frame in hold.start..hold.end { margin += trail.excess_of(compare(frame, later), threshold) }
+  for frame in hold.start..hold.end { margin += trail.limited(compare(frame, later) - threshold) }
   margin
 }
 

@@ -32,18 +32,15 @@ pub fn starting_at(row: Int, column: Int) -> Trail {
 // It's a power of two, so gains at the limit cancel exactly.
 const max_gain = 2.0.powi(930)
 
-// How far a similarity is above the threshold, limited so that no sum of these can overflow.
-pub fn excess_of(similarity: F64, threshold: F64) -> F64 {
-  (similarity - threshold).clamp(-max_gain, max_gain)
-}
+pub fn limited(gain: F64) -> F64 { gain.clamp(-max_gain, max_gain) }
 
-// The excess, with some slack that lets a run that's exactly at the threshold still grow. It covers
-// the rounding of the threshold and of a sum of gains, and no more, since all of the similarities
-// may lie very close to the threshold.
+// How far a similarity is above the threshold. The slack lets a run that's exactly at the threshold
+// still grow. It covers the rounding of the threshold and of a sum of gains, and no more, since all
+// of the similarities may lie very close to the threshold.
 pub fn gain_of(similarity: F64, options: Options) -> F64 {
-  gain = excess_of(similarity, options.threshold)
-  rounding = min(options.threshold.abs() * (4.0 * F64.epsilon()), max_gain) + F64.smallest_normal()
-  gain + (gain.abs() * 1e-9 + rounding)
+  gain = similarity - options.threshold
+  rounding = options.threshold.abs() * (4.0 * F64.epsilon()) + F64.smallest_normal()
+  limited(gain + (limited(gain).abs() * 1e-9 + rounding))
 }
 
 pub fn is_match(similarity: F64, options: Options) -> Bool { gain_of(similarity, options) > 0.0 }

@@ -88,3 +88,11 @@ test "noise doesn't lose a repeat whose pace is even, however tight the limit on
   found = refrain.find(frames, options, (a, b) => dot(a, b))
   expect found.families.any(family => family.repeats.size == 5)
 }
+
+test "a form is recovered where the threshold is near the largest float" {
+  set_time_limit(120s)
+  form = each("ABCADC", "ABACB")
+  (frames, _) = recording(form, each(0..8))
+  options = Options { threshold: 0.75e308, min_length: 16 }
+  expect refrain.find(frames, options, (a, b) => dot(a, b) * 1e308).form().replace(" ", "") == form
+}
