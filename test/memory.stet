@@ -2,22 +2,22 @@
 import refrain { Options, Span }
 import tasks
 
-// The limit is loose, so the sizes are such that a table would need several times as much.
-const limits = tasks.Limits { memory: 32 << 20 }
+// A table for the longest passages here would need two or three times as much.
+const limits = tasks.Limits { memory: 12 << 20 }
 
 fn same_note(a: Int, b: Int) -> F64 {
   if a == b { 1.0 } else { 0.0 }
 }
 
 fn aligns_two_long_takes() -> Bool {
-  length = 20_000
+  length = 10_000
   frames = List.filled_by(2 * length, i => i % length)
   (first, second) = (Span { start: 0, end: length }, Span { start: length, end: 2 * length })
   refrain.align(frames, first, second, same_note)?.similarity == 1.0
 }
 
 fn finds_cycles(count: Size) -> Bool {
-  frames = List.filled_by(24_000, i => i % (24_000 / count))
+  frames = List.filled_by(15_000, i => i % (15_000 / count))
   found = refrain.find(frames, Options { threshold: 0.8, min_length: 20 }, same_note)
   found.sections.size == count and found.families.size == 1
 }
