@@ -40,7 +40,7 @@ pub fn limited(gain: F64) -> F64 { gain.clamp(-max_gain, max_gain) }
 pub fn gain_of(similarity: F64, options: Options) -> F64 {
   gain = similarity - options.threshold
   rounding = options.threshold.abs() * (4.0 * F64.epsilon()) + F64.smallest_normal()
-  limited(gain + (limited(gain).abs() * 1e-9 + rounding))
+  limited(gain + (min(gain.abs(), max_gain) * 1e-9 + rounding))
 }
 
 pub fn is_match(similarity: F64, options: Options) -> Bool { gain_of(similarity, options) > 0.0 }
