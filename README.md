@@ -43,6 +43,10 @@ call fails with `NotFinite`, which names the two frames.
 | `min_length` | The fewest frames in a repeated section | About half of the shortest section that you expect. Much less, and chance likenesses become sections |
 | `max_stretch` | How many times as long as its representative a repeat may be, or the reverse | From 1 to 2. The default is 1.5 |
 
+Where frames often match by chance, as in a song of a few chords, raise both `threshold` and
+`min_length`. An alignment picks the pairs that match best, so unrelated passages score higher than
+unrelated frames do.
+
 | In a `Structure` | What it holds |
 |-|-|
 | `form()` | The labels as text. Each section that never comes back has a letter of its own |
@@ -128,8 +132,11 @@ No proof says that any repeat is found, and one section for the whole sequence w
   | Chords in use | A chorus is labeled apart | Parts are merged or mistaken | There's a stray section |
   |-|-|-|-|
   | 12 | up to 1 in 100 | up to 1 in 100 | 3 to 10 in 100 |
-  | 6 | 4 to 7 | 14 to 17 | 36 to 63 |
+  | 6 | 4 to 7 | 14 to 17 | 35 to 62 |
   | 4 | 13 | 47 | 92 |
+
+  Those are at a threshold of 0.8. At 0.9 and a `min_length` of 6, plain songs of 6 chords have each
+  fault in up to 3 of 100.
 
 - A steady stretch is never two sections, and neither it nor a slow drift is a repeat of itself.
 - Your function always gets the earlier frame first, and never a frame and itself.

@@ -46,9 +46,9 @@ fn Faults.add(edit self, song: Song, sections: [Section]) {
   @strays += Int(sections.any(section => not heard.any(each => each.span == section.span)))
 }
 
-fn faults_in(style: Style) -> Faults {
+fn faults_in(style: Style, threshold: F64 = 0.8, min_bars: Size = 4) -> Faults {
   var faults = Faults(0, 0, 0, 0)
-  options = Options { threshold: 0.8, min_length: 4 * style.frames_per_bar }
+  options = Options { threshold, min_length: min_bars * style.frames_per_bar }
   for seed in 0..songs_per_style {
     var rng = random.new(seed)
     song = draw_song(style, edit rng)
@@ -82,6 +82,12 @@ test "songs whose parts share chords come out no worse than they did" {
   expect faults.verse_apart <= limit.verse_apart
   expect faults.merged <= limit.merged
   expect faults.strays <= limit.strays
+}
+
+test "stricter options, as README.md advises, clear up most songs of six chords" {
+  set_time_limit(120s)
+  faults = faults_in(Style { chords: 6 }, threshold: 0.9, min_bars: 6)
+  expect faults.chorus_apart + faults.verse_apart <= 8 and faults.merged <= 6 and faults.strays <= 7
 }
 
 test "the rules hold for any song of a few chords" (seed: u32) {
