@@ -1,6 +1,18 @@
 # Notes
 
 ## Open questions
+- **Is a silence with a click in it still one passage?** Here it isn't, unless the click only just
+  misses the threshold, so `aaaaaaaaXaaaaaaaa` is A A. Strong noise does the same. Under a negated
+  distance and a threshold of -1, 300 frames of normal noise come apart 1 time in 100 at a deviation
+  of 0.3, about 35 times at 0.4, and nearly always at 0.5. Overlooking clicks would keep rule 9
+  there, but would take a metronome, or a machine that mostly idles, for one silence.
+- **May the excerpt be a silence?** Here it may, by rule 5, so for
+  `..........abcdefgh0123abcdefgh..........` it's the dots. The alternative is to choose a steady
+  stretch only if nothing else comes back.
+- **Should a repeat reach past a flaw to a few last frames?** With only two performances it may not,
+  if fewer than `min_length` frames lie beyond the flaw. So `abcdefghijklmnopqrst` and
+  `abcdefghijklmnop?rst` match as far as `p`, and what's left of them isn't a repeat. Reaching on
+  would also take in frames that match by chance.
 - **May a return lack frames at both ends?** The owner's rule says its start or its end. Here it may
   lack fewer than `min_length` at each, so long as more than half of the passage comes back.
 - **May a silence make up its length with the notes beside it?** Here it may, since they look just
@@ -28,6 +40,8 @@
 - The similarity function gets the earlier frame first, and is never asked about a frame and itself.
   So a representative isn't tested against itself.
 - A difference of `min_length` frames in a row ends a repeat, even if the mean would still pass.
+  That's the mean of its lengths in the two passages. So an ending that differs for up to a third
+  longer can still pass as a flaw, by being lined up with fewer frames.
 - Parts that only ever occur together are one section, so verse, refrain, verse, refrain is A A.
   That holds with a flaw between them too, if the whole still meets the threshold.
 - A passage is divided where a part of it occurs at least a quarter more often than the whole, if
@@ -40,6 +54,8 @@
   they may beside any repeat.
 - Cycles that follow each other directly are cut at the point where their repetition is first seen.
   Cycles shorter than `min_length` are grouped.
+- A lone frame doesn't end a steady stretch if it falls short of the threshold by less than half of
+  what the next frame passes it by.
 - A steady stretch matches only other whole steady stretches, within `max_stretch` of its length. As
   in any repeat, a few frames may be flaws, and they count toward the length.
 - A family isn't trimmed if that would split a steady stretch.

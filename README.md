@@ -78,14 +78,17 @@ it. A chorus that never comes without its lead-in keeps it. There are two limits
 It looks for diagonal streaks in the table that compares every frame with every other, letting them
 bend where the pace changes. The passage with the strongest streak then takes all of its repeats as
 a family, unless a part of it also comes back alone, which goes first. That goes on among the frames
-that are left. A family is then trimmed if that gains it a return. The search is greedy, so it can
-miss or break up a repeat that only just meets the threshold, or that's tangled with chance
-likenesses. NOTES.md has the finer rules.
+that are left. A family is then trimmed if that gains it a return, and families that only ever occur
+together are joined. The search is greedy, so it can miss or break up a repeat that only just meets
+the threshold, that has a flaw close to one end, or that's tangled with chance likenesses. It can
+even label two identical sections apart, mostly where they're short or steady. NOTES.md has the
+finer rules.
 
-Time grows with the square of the length. With a cheap similarity function, 5,000 frames take
-about a second at most. 20,000 take 1 to 4 seconds if they're like a song, and about 15 if much of
-the table matches. A song of 100,000 took about 35 seconds and 20 MB. The table isn't stored, so some
-pairs of frames are compared more than once.
+Time grows with the square of the length. With a cheap similarity function, 5,000 frames take a
+second or two at most. 20,000 take 1 to 4 seconds if they're like a song, and 10 to 25 if much of
+the table matches. A song of 100,000 took about 35 seconds and 20 MB, and one passage of 30,000
+played twice took 29 MB. The table isn't stored, so some pairs of frames are compared more than
+once.
 
 ## What's proved
 
@@ -123,6 +126,11 @@ No proof says that any repeat is found, and one section for the whole sequence w
   frames, and neighbors that never come back are one section.
 - The repeats are found. The tests recover every form of up to seven sections and four labels whose
   parts can be told apart, forms under noise and changes of pace, and sequences of 12,000 frames.
+- A verse stays one section if its flaws are short, and at least `min_length` frames from its ends
+  and from each other.
+- At a threshold of 1, no exact repeat is left among the sections that never come back, at any
+  `max_stretch`. A piece of a steady stretch doesn't count.
+- The scale of the similarity doesn't matter, and memory doesn't grow as the table does.
 - A return that lacks a short lead-in or tail gets its family's label. The tests draw songs and
   cycles that share such frames, and put a wrong note at each place in the return.
 - Songs whose parts share a few chords come out no worse than they do now, which isn't always right.
@@ -138,7 +146,8 @@ No proof says that any repeat is found, and one section for the whole sequence w
   Those are at a threshold of 0.8. At 0.9 and a `min_length` of 6, plain songs of 6 chords have each
   fault in up to 3 of 100.
 
-- A steady stretch is never two sections, and neither it nor a slow drift is a repeat of itself.
+- A steady stretch is never two sections, and neither it nor a slow drift is a repeat of itself. A
+  click or strong noise can end one, and its pieces may then be repeats. NOTES.md has the limit.
 - Your function always gets the earlier frame first, and never a frame and itself.
 - Any answer of your function that isn't finite is reported, and no finite one causes a panic. The
   tests spoil each pair of frames in turn. A pair that's never compared can't be reported.
