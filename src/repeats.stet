@@ -26,17 +26,13 @@ pub fn find(
   var matches = List<Match>()
   for region in regions.flat_map(each => each.without(passage)) {
     if region.length() < options.min_length { continue }
-    for best in trails_across(passage, 0, region, options, compare) {
-      // A trail that bends too far may have won only narrowly over an even one.
-      rough = if options.allows_pace(passage, best.span) {
-        best
-      } else {
-        even_match(passage, best.span.end, region, options, compare) else continue
-      }
-
-      span = with_whole_holds(rough.span, passage, region, holds) else continue
-      if span.length() >= options.min_length and options.allows_pace(passage, span) {
-        matches.push(Match { ..rough, span })
+    for rough in trails_across(passage, 0, region, options, compare) {
+      if fitted(rough, region, holds, options) is some(found) {
+        matches.push(found)
+      } else if not options.allows_pace(passage, rough.span) {
+        // A trail that bends too far may have won only narrowly over an even one.
+        even = even_match(passage, rough.span.end, region, options, compare) else continue
+        matches.push(fitted(even, region, holds, options) else continue)
       }
     }
   }
@@ -56,6 +52,13 @@ pub fn partial(
   compare: pure fn(Int, Int) -> F64 fails NotFinite,
 ) -> List<Match> {
   best_disjoint(trails_across(passage, slack, region, options, compare))
+}
+
+// The match with no hold cut, if it's then of a length that the options allow.
+fn fitted(rough: Match, region: Span, holds: Holds, options: Options) -> Match? {
+  span = try with_whole_holds(rough.span, rough.part, region, holds)
+  if span.length() < options.min_length or not options.allows_pace(rough.part, span) { return none }
+  Match { ..rough, span }
 }
 
 // A steady passage matches any piece of a hold, so it's only compared with whole ones, and never

@@ -104,3 +104,21 @@ test "two silences share a label if their lengths are within max_stretch, and ne
     expect found.form() == "A"
   }
 }
+
+// The best trail may take in too few frames of the shortest, but that's matched whole.
+test "noisy silences share a label up to the very limit on pace" {
+  set_time_limit(120s)
+  for seed in 0..1000 {
+    var rng = random.new(seed), frames = List<F64>()
+    shortest = 2 * rng.between(3, 10)
+    var lengths = [shortest, shortest * 3 / 2, rng.between(shortest, shortest * 3 / 2)]
+    rng.shuffle(edit lengths)
+    for at, length in lengths {
+      frames.append(noise(length, 1.0, edit rng))
+      frames.append(List.filled_by(4, i => F64(100 * at + 10 * (i + 1))))
+    }
+
+    options = Options { threshold: -1.0, min_length: 4 }
+    expect refrain.find(frames, options, closeness).form() == "A B A C A D"
+  }
+}
