@@ -65,6 +65,15 @@ test "a noisy silence isn't a run of repeats" (seed: u32) {
   expect Set.of(labels).size == labels.size
 }
 
+test "a silence after a fade doesn't repeat itself" {
+  fade: List<F64> = [0.7, 0.98, 1.41]
+  silence: List<F64> = [
+    0.41, 0.48, 0.31, -0.01, -0.11, -0.49, -0.47, 0.46, -0.2, 0.49, -0.18, -0.42, 0.01,
+  ]
+  expect refrain.find(fade + silence, Options { threshold: -1.0, min_length: 3 }, closeness).form()
+    == "A"
+}
+
 test "a frame that only just misses doesn't make a silence repeat itself" {
   frames = List.filled(30, 0.0) + [1.1] + List.filled(30, 0.0)
   expect refrain.find(frames, Options { threshold: -1.0, min_length: 8 }, closeness).form() == "A"
