@@ -74,6 +74,17 @@ test "a silence after a fade doesn't repeat itself" {
     == "A"
 }
 
+// Any two frames after the fade match. The silence starts high and ends low, so a hold that began
+// in the fade often ends in it.
+test "a silence that settles after a fade isn't cut into repeats" (seed: u32) {
+  var rng = random.new(seed)
+  fade = noise(rng.between(1, 4), 0.2, edit rng).map(level => level + 1.1)
+  settling = noise(rng.between(2, 6), 0.2, edit rng).map(level => level + 0.4)
+  frames = fade + settling + noise(rng.between(2, 8), 0.4, edit rng).map(level => level - 0.3)
+  options = Options { threshold: -1.0, min_length: rng.between(2, 4) }
+  expect refrain.find(frames, options, closeness).form() == "A"
+}
+
 test "a frame that only just misses doesn't make a silence repeat itself" {
   frames = List.filled(30, 0.0) + [1.1] + List.filled(30, 0.0)
   expect refrain.find(frames, Options { threshold: -1.0, min_length: 8 }, closeness).form() == "A"
