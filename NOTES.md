@@ -56,6 +56,7 @@
   Cycles shorter than `min_length` are grouped.
 - A lone frame doesn't end a steady stretch if it falls short of the threshold by less than half of
   what the next frame passes it by.
+- Two steady stretches that touch aren't repeats if all of the second is like the first's last frame.
 - A steady stretch matches only other whole steady stretches, within `max_stretch` of its length. As
   in any repeat, a few frames may be flaws, and they count toward the length.
 - A family isn't trimmed if that would split a steady stretch.
