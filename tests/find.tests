@@ -60,6 +60,31 @@ test "a wrong note doesn't cut a verse that's heard twice in two" {
   expect excerpt_of("{verse}0123abcde??hijklmnopqrst") == "0..20 {verse}"
 }
 
+const long_verse = "abcdefghijklmnopqrst"
+
+test "a wrong note near either end doesn't cut a verse short" {
+  at = each(2..18)
+  varied = "{long_verse[..at]}?{long_verse[at + 1..]}"
+  expect_form("{long_verse} {varied}", "A A", min_length: 10, threshold: 0.9)
+}
+
+test "nor does it cut the excerpt short" {
+  varied = each("abcdefghijklmnop?rst", "abc?efghijklmnopqrst")
+  expect_form("{long_verse} 01234 {varied}", "A B A")
+  expect excerpt_of("{long_verse}01234{varied}") == "0..20 {long_verse}"
+}
+
+test "a verse of held notes takes back its start from the section before it" {
+  song = "WXYZ abcdefgh MNOPQRST ab?defgh MNOPQRST 01234567 MNOPQRST MNOPQRST"
+  held = song.char_list().map(note => "{note}".repeat(4)).join("")
+  expect_form(held, "A B C B C D C C", min_length: 16, threshold: 0.85)
+}
+
+test "a repeat doesn't reach a run that may be chance, or go under the threshold for one" {
+  expect_form("abcdefghijkl 01xyz3456 abcdefghijkl 78xyz9+-*", "A B A C")
+  expect_form("abcdefghijklmnop qrst01234 abcdefghijklmnop ?rst", "A B A C", threshold: 1.0)
+}
+
 const double_chorus = "abcdefxy MNOPQRST abcdefxy MNOPQRST 012345xy MNOPQRST MNOPQRST"
 
 test "a chorus that comes back without the others' lead-in keeps their label" {
