@@ -1,6 +1,10 @@
 # Notes
 
 ## Open questions
+- **Which matters more, rule 11 to the letter or the songs of few chords?** Taken to the letter, it
+  merges parts in 3 more of the 3,600 songs in tests/chords.tests. So two kinds of run are taken for
+  chance. One changes pace just after notes were added or left out. The other is only long enough
+  with the rest of a note that's held right through the flaw, as `cd` is in `cccd` against `cacd`.
 - **Is a silence with a click in it still one passage?** Here it isn't, unless the click only just
   misses the threshold, so `aaaaaaaaXaaaaaaaa` is A A. Strong noise does the same. Under a negated
   distance and a threshold of -1, 300 frames of normal noise come apart 1 time in 100 at a deviation
@@ -9,10 +13,6 @@
 - **May the excerpt be a silence?** Here it may, by rule 5, so for
   `..........abcdefgh0123abcdefgh..........` it's the dots. The alternative is to choose a steady
   stretch only if nothing else comes back.
-- **Should a repeat reach past a flaw to a few last frames?** With only two performances it may not,
-  if fewer than `min_length` frames lie beyond the flaw. So `abcdefghijklmnopqrst` and
-  `abcdefghijklmnop?rst` match as far as `p`, and what's left of them isn't a repeat. Reaching on
-  would also take in frames that match by chance.
 - **May a return lack frames at both ends?** The owner's rule says its start or its end. Here it may
   lack fewer than `min_length` at each, so long as more than half of the passage comes back.
 - **May a silence make up its length with the notes beside it?** Here it may, since they look just
@@ -35,6 +35,8 @@
 9. A steady stretch, such as a silence, is one passage, and never a run of repeats.
 10. A chorus isn't called new just because its other performances share a short lead-in or tail.
     README.md gives the limit on this.
+11. A verse with one short flaw is found whole, if what lies beyond the flaw matches for twice as
+    long. README.md gives the limits on this.
 
 ## Other rules
 - The similarity function gets the earlier frame first, and is never asked about a frame and itself.
@@ -42,6 +44,8 @@
 - A difference of `min_length` frames in a row ends a repeat, even if the mean would still pass.
   That's the mean of its lengths in the two passages. So an ending that differs for up to a third
   longer can still pass as a flaw, by being lined up with fewer frames.
+- A flaw may be wrong, added or missing notes. The run beyond it starts and ends with frames that
+  match, and may have flaws of its own. A repeat may reach past one flaw after another.
 - Parts that only ever occur together are one section, so verse, refrain, verse, refrain is A A.
   That holds with a flaw between them too, if the whole still meets the threshold.
 - A passage is divided where a part of it occurs at least a quarter more often than the whole, if

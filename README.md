@@ -58,6 +58,19 @@ An alignment lists the `pairs` of frames that correspond. Its `similarity` is th
 frames of both passages, of each frame's similarity to its partners. To line up two repeats with each
 other, or any two passages, call `align(frames, first, second, similarity)`.
 
+### A flaw near either end
+
+A verse that's sung twice with a wrong note is one section both times. A family takes in a flaw of
+fewer than `min_length` frames at its start or end, and the matching run beyond it, when all of this
+holds in each performance:
+- The run is at least twice as long as the flaw, and meets the threshold by itself.
+- None of those frames is in another repeated section, and no steady stretch would be cut.
+- The whole section still meets the threshold and `max_stretch` against its representative.
+
+A shorter run may be chance, so the repeat may end at the flaw. At a threshold of 0.9 and a
+`min_length` of 10, `abcdefghijklmnopqrst` comes back whole with a wrong note anywhere from `c` to
+`r`, but not at `b` or `s`.
+
 ### A shared lead-in or tail
 
 A chorus keeps its label where it comes back without a few frames that its other performances share
@@ -79,9 +92,9 @@ It looks for diagonal streaks in the table that compares every frame with every 
 bend where the pace changes. The passage with the strongest streak then takes all of its repeats as
 a family, unless a part of it also comes back alone, which goes first. That goes on among the frames
 that are left. A family is then trimmed if that gains it a return, and families that only ever occur
-together are joined. The search is greedy, so it can miss or break up a repeat that only just meets
-the threshold, that has a flaw close to one end, or that's tangled with chance likenesses. It can
-even label two identical sections apart, mostly where they're short or steady. NOTES.md has the
+together are joined. Last, each family reaches past the flaws at its ends. The search is greedy, so
+it can miss or break up a repeat that only just meets the threshold, or that's tangled with chance
+likenesses. It can even label two identical sections apart, mostly where they're short or steady. NOTES.md has the
 finer rules.
 
 Time grows with the square of the length. With a cheap similarity function, 5,000 frames take a

@@ -30,3 +30,14 @@ pub fn ranked(
 
   standings.sorted_by(each => (-each.repeats, -each.total)).map(each => each.span)
 }
+
+// The first of the members that all of the others are repeats of.
+pub fn first_of(
+  members: [Span],
+  options: Options,
+  compare: pure fn(Int, Int) -> F64 fails NotFinite,
+) -> Span? {
+  members.first_where(center => members.all(member => {
+    member == center or alignment.as_repeats(center, member, options, compare) is not none
+  }))
+}

@@ -2,6 +2,7 @@
 // repeats, so later ones only compete for the frames that are left.
 import ./alignment
 import ./centers
+import ./flaws
 import ./holds { Holds }
 import ./joins
 import ./layout { Layout }
@@ -58,6 +59,7 @@ pub fn find(
       pace = :even
     } else {
       joins.join_all(edit layout, search.holds, options, compare)
+      flaws.reach_past(edit layout, search.holds, options, compare)
       return layout
     }
   }

@@ -85,6 +85,37 @@ test "a repeat doesn't reach a run that may be chance, or go under the threshold
   expect_form("abcdefghijklmnop qrst01234 abcdefghijklmnop ?rst", "A B A C", threshold: 1.0)
 }
 
+test "a repeat reaches past one flaw after another, and at both ends" {
+  varied = each("ab?defghijklmnopq!st", "abcdefghijklmn?pq!st")
+  expect_form("{long_verse} 0123456789 {varied}", "A B A", min_length: 10, threshold: 0.9)
+}
+
+test "a run may have a wrong note of its own, if it meets the threshold" {
+  expect_form("{long_verse} 0123456789 abcdefghijklm?o!qrst", "A B A", min_length: 5)
+  expect_form("abcdefghijklm nopqrst0123 abcdefghijklm ?o!qrst", "A B A C", 5, 0.85)
+}
+
+test "a repeat reaches past a wrong frame within a held note" {
+  expect_form("abcdefghijklmmmmmm 01234 abcdefghijklmm?mmm", "A B A", threshold: 0.9)
+  expect_form("abcdefghijklmmmnn 01234 abcdefghijklm?mnn", "A B A", threshold: 0.9)
+}
+
+test "a repeat doesn't reach into another repeated section" {
+  expect_form("abcdefghijklm WXYZ abcdefghijkl? WXYZ 0123 WXYZ", "A B A B C B", threshold: 0.9)
+}
+
+test "a repeat stops short of a steady stretch that it would cut" {
+  song = "{long_verse} ...01234 abcdefghijklmnop?rst {".".repeat(30)}"
+  expect_form(song, "A B A C", min_length: 8, threshold: 0.9)
+}
+
+test "a repeat doesn't reach beyond max_stretch" {
+  frames = "{long_verse}01234abcdefghijklmnopq?rst".bytes
+  options = Options { threshold: 0.9, min_length: 4 }
+  expect refrain.find(frames, options, same).form() == "A B A"
+  expect refrain.find(frames, Options { ..options, max_stretch: 1.0 }, same).form() == "A B A C"
+}
+
 const double_chorus = "abcdefxy MNOPQRST abcdefxy MNOPQRST 012345xy MNOPQRST MNOPQRST"
 
 test "a chorus that comes back without the others' lead-in keeps their label" {

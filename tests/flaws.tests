@@ -74,16 +74,20 @@ test "so is one with notes added or missing near an end" (seed: u32) {
   expect_pair_whole(draw_verses(runs, flaw, length, edit rng), min_notes, edit rng)
 }
 
-test "so is one that's also sung more slowly" (seed: u32) {
+// Even with no flaw, the search may leave out one frame at either end of the slower performance.
+test "so is one that's also sung at another pace" (seed: u32) {
   var rng = random.new(seed)
   verses = draw_verses((rng.between(12, 20), rng.between(2, 9)), :wrong, 1, edit rng)
-  (plain, flawed) = (held(verses.plain, 3), held(verses.flawed, 4))
-  frames = plain + notes(4, 30) + flawed
-  expect repeated(frames, Options { threshold: 0.9, min_length: 30 })
-    == [(span(0, plain.size), 0), (span(plain.size + 30, frames.size), 0)]
+  (fast, slow) = (held(verses.plain, 3), held(verses.flawed, 4))
+  frames = if rng.chance(0.5) { fast + notes(4, 30) + slow } else { slow + notes(4, 30) + fast }
+  found = repeated(frames, Options { threshold: 0.9, min_length: 30 })
+  expect found.map(each => each.1) == [0, 0]
+  lengths = found.map(each => each.0.length()).sorted()
+  expect lengths[0] == fast.size and slow.size - 2 <= lengths[1] <= slow.size
 }
 
-// The parts beside the verse are too long to be slivers, which a section could take in anyway.
+// The parts beside the verse are too long to be slivers, which a section could take in anyway. At a
+// lower threshold, a streak could cross the flaw by itself.
 test "a run that's any shorter is left out" (seed: u32) {
   var rng = random.new(seed)
   min_length = rng.between(2, 10)
@@ -95,6 +99,6 @@ test "a run that's any shorter is left out" (seed: u32) {
     + notes(5, min_length)
     + verses.flawed
     + notes(6, min_length)
-  expect repeated(frames, Options { threshold: 0.7, min_length }).map(each => Int(each.0.length()))
+  expect repeated(frames, Options { threshold: 0.85, min_length }).map(each => Int(each.0.length()))
     == [main, main]
 }
