@@ -85,6 +85,11 @@ test "a repeat doesn't reach a run that may be chance, or go under the threshold
   expect_form("abcdefghijklmnop qrst01234 abcdefghijklmnop ?rst", "A B A C", threshold: 1.0)
 }
 
+test "a wrong note near the start doesn't shift the cuts between verses in a row" {
+  song = "abc?efghijklmnopqrst {long_verse} {long_verse}"
+  expect_form(song, "A A A", min_length: 10, threshold: 0.9)
+}
+
 test "a repeat reaches past one flaw after another, and at both ends" {
   varied = each("ab?defghijklmnopq!st", "abcdefghijklmn?pq!st")
   expect_form("{long_verse} 0123456789 {varied}", "A B A", min_length: 10, threshold: 0.9)
