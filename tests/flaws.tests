@@ -86,6 +86,24 @@ test "so is one that's also sung at another pace" (seed: u32) {
   expect lengths[0] == fast.size and slow.size - 2 <= lengths[1] <= slow.size
 }
 
+test "verses in a row are cut where they start, whichever of them has the wrong notes" (seed: u32) {
+  var rng = random.new(seed)
+  min_length = rng.between(2, 10)
+  length = rng.between(1, min_length - 1)
+  run = 2 * length + rng.below(min_length)
+  verses =
+    draw_verses((max(run, min_length) + rng.below(min_length), run), :wrong, length, edit rng)
+  var performances = List.filled(rng.between(3, 5), verses.plain)
+  performances[rng.below(performances.size)] = verses.flawed
+  (intro, size) = (notes(4, rng.below(3) * min_length), verses.plain.size)
+  threshold = F64(size - length) / F64(size) - [0.0, 0.01, 0.05][rng.below(3)]
+  expect repeated(intro + performances.join([]), Options { threshold, min_length })
+    == List.filled_by(
+      performances.size,
+      at => (span(intro.size + at * size, intro.size + (at + 1) * size), 0),
+    )
+}
+
 // The parts beside the verse are too long to be slivers, which a section could take in anyway. At a
 // lower threshold, a streak could cross the flaw by itself.
 test "a run that's any shorter is left out" (seed: u32) {
