@@ -57,7 +57,8 @@
 - Fewer than `min_length` unrelated frames beside such a return may stay a section of their own, as
   they may beside any repeat.
 - Cycles that follow each other directly are cut at the point where their repetition is first seen.
-  Cycles shorter than `min_length` are grouped.
+  That may be before a flaw, if it makes room for one more cycle. Cycles shorter than `min_length`
+  are grouped.
 - A lone frame doesn't end a steady stretch if it falls short of the threshold by less than half of
   what the next frame passes it by.
 - Two steady stretches that touch aren't repeats if all of the second is like the first's last frame.

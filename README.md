@@ -69,7 +69,8 @@ holds in each performance:
 
 A shorter run may be chance, so the repeat may end at the flaw. At a threshold of 0.9 and a
 `min_length` of 10, `abcdefghijklmnopqrst` comes back whole with a wrong note anywhere from `c` to
-`r`, but not at `b` or `s`.
+`r`, but not at `b` or `s`. A verse that's sung in two pairs can still be divided at its flaw, where
+the search has made the frames beyond it part of another repeated section.
 
 ### A shared lead-in or tail
 

@@ -43,7 +43,8 @@ pub fn find(
     for passage in passages {
       while search.seeds_in(passage).first_where(each => not tried.has(each)) is some(seed) {
         tried.add(seed)
-        whole = search.recentered(search.propose(seed, compare), compare)
+        first = search.shifted(search.propose(seed, compare), passages, compare)
+        whole = search.recentered(first, compare)
         if whole.repeats.is_empty() { continue }
         proposal = search.narrowed(whole, passages, compare)
         layout.add_family(proposal.center, proposal.repeats)
@@ -81,6 +82,27 @@ fn Search.propose(
   compare: pure fn(Int, Int) -> F64 fails NotFinite,
 ) -> Proposal {
   Proposal { center, repeats: repeats.find(center, @free, @holds, @options, compare) }
+}
+
+// A flaw early in the first of some cycles hides where they start. Cutting them before it is better
+// if that makes room for one more, unless they'd then be divided, as they often are after chance.
+fn Search.shifted(
+  self,
+  take proposal: Proposal,
+  passages: [Span],
+  compare: pure fn(Int, Int) -> F64 fails NotFinite,
+) -> Proposal {
+  center = proposal.center
+  next = proposal.repeats.first_where(span => span.start == center.end) else return proposal
+  region = @free.first_where(each => each.contains(center)) else panic("a center's frames are free")
+  earlier =
+    flaws.earlier_cycle(center, next, region, @holds, @options, compare) else return proposal
+  other = @propose(earlier, compare)
+  if other.repeats.size > proposal.repeats.size and @narrowed(other, passages, compare) == other {
+    other
+  } else {
+    proposal
+  }
 }
 
 // A verse and the refrain after it make one streak. They're told apart only because one of them

@@ -29,6 +29,22 @@ pub fn reach_past(
   }
 }
 
+// A cycle that directly repeats may really start before a flaw. It then ends that much earlier too.
+pub fn earlier_cycle(
+  cycle: Span,
+  next: Span,
+  region: Span,
+  holds: Holds,
+  options: Options,
+  compare: pure fn(Int, Int) -> F64 fails NotFinite,
+) -> Span? {
+  (first, second) = (Edge(cycle, :before, region), Edge(next, :before, cycle))
+  reaches = reach.find(first, second, options.min_length - 1, holds, options, compare)
+  best = try reaches.filter(each => each.has_flaw()).max_by(each => each.run.score)
+  earlier = Span { start: cycle.start - best.rows, end: next.start - best.columns }
+  if earlier.length() >= options.min_length { earlier } else { none }
+}
+
 // The center's edge is first.
 fn edges_of(layout: Layout, family: Size, side: Side) -> List<Edge> {
   var edges = List<Edge>()

@@ -93,15 +93,17 @@ test "verses in a row are cut where they start, whichever of them has the wrong 
   run = 2 * length + rng.below(min_length)
   verses =
     draw_verses((max(run, min_length) + rng.below(min_length), run), :wrong, length, edit rng)
-  var performances = List.filled(rng.between(3, 5), verses.plain)
-  performances[rng.below(performances.size)] = verses.flawed
+
+  // The search may match two verses with two others, and then divide them at the flaw. It does so
+  // where there are four, or where the plain ones have a section's worth from the flaw on.
+  count = if length + run < min_length { [3, 5, 6][rng.below(3)] } else { 3 }
+  var performances = List.filled(count, verses.plain)
+  performances[rng.below(count)] = verses.flawed
   (intro, size) = (notes(4, rng.below(3) * min_length), verses.plain.size)
   threshold = F64(size - length) / F64(size) - [0.0, 0.01, 0.05][rng.below(3)]
+  starts = List.filled_by(count, at => intro.size + at * size)
   expect repeated(intro + performances.join([]), Options { threshold, min_length })
-    == List.filled_by(
-      performances.size,
-      at => (span(intro.size + at * size, intro.size + (at + 1) * size), 0),
-    )
+    == starts.map(start => (span(start, start + size), 0))
 }
 
 // The parts beside the verse are too long to be slivers, which a section could take in anyway. At a
