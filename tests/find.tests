@@ -90,6 +90,10 @@ test "a wrong note near the start doesn't shift the cuts between verses in a row
   expect_form(song, "A A A", min_length: 10, threshold: 0.9)
 }
 
+test "wrong notes in the middle don't hide a verse, though neither half is a section's worth" {
+  expect_form("{long_verse} abcdefghi?!lmnopqrst", "A A", min_length: 10, threshold: 0.9)
+}
+
 test "a repeat reaches past one flaw after another, and at both ends" {
   varied = each("ab?defghijklmnopq!st", "abcdefghijklmn?pq!st")
   expect_form("{long_verse} 0123456789 {varied}", "A B A", min_length: 10, threshold: 0.9)
