@@ -74,6 +74,16 @@ test "so is one with notes added or missing near an end" (seed: u32) {
   expect_pair_whole(draw_verses(runs, flaw, length, edit rng), min_notes, edit rng)
 }
 
+// The verse is nearly twice min_length or more, as README.md advises.
+test "so is one that has less than a section's worth on both sides of its flaw" (seed: u32) {
+  var rng = random.new(seed)
+  min_notes = rng.between(7, 24)
+  runs = (min_notes - rng.between(1, 2), min_notes - rng.between(1, min_notes / 4))
+  least = max(3 * min_notes / 2 + 3 - runs.0 - runs.1, 1)
+  length = rng.between(least, min(runs.0, runs.1) / 2)
+  expect_pair_whole(draw_verses(runs, :wrong, length, edit rng), min_notes, edit rng)
+}
+
 // Even with no flaw, the search may leave out one frame at either end of the slower performance.
 test "so is one that's also sung at another pace" (seed: u32) {
   var rng = random.new(seed)
