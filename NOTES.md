@@ -5,6 +5,10 @@
   merges parts in 3 more of the 3,600 songs in tests/chords.tests. So two kinds of run are taken for
   chance. One changes pace just after notes were added or left out. The other is only long enough
   with the rest of a note that's held right through the flaw, as `cd` is in `cccd` against `cacd`.
+- **Should a short verse be found with fewer than `min_length` frames on both sides of its flaw?**
+  Here it has to be half as long again as `min_length`, plus two frames. So at a `min_length` of 4,
+  `abcdefg` and `abc?efg` aren't repeats. Finding all such verses puts a stray section in about 75
+  more of those songs.
 - **Is a silence with a click in it still one passage?** Here it isn't, unless the click only just
   misses the threshold, so `aaaaaaaaXaaaaaaaa` is A A. Strong noise does the same. Under a negated
   distance and a threshold of -1, 300 frames of normal noise come apart 1 time in 100 at a deviation

@@ -69,8 +69,12 @@ holds in each performance:
 
 A shorter run may be chance, so the repeat may end at the flaw. At a threshold of 0.9 and a
 `min_length` of 10, `abcdefghijklmnopqrst` comes back whole with a wrong note anywhere from `c` to
-`r`, but not at `b` or `s`. A verse that's sung in two pairs can still be divided at its flaw, where
-the search has made the frames beyond it part of another repeated section.
+`r`, but not at `b` or `s`. There are other limits:
+- With fewer than `min_length` frames on both sides of its flaw, a verse needs an even pace, and at
+  least 1.5 times `min_length` frames, plus two.
+- A verse that's sung in two pairs can still be divided at its flaw, where the search has made the
+  frames beyond it part of another repeated section.
+- Two rare kinds of run are taken for chance. NOTES.md has them.
 
 ### A shared lead-in or tail
 

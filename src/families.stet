@@ -20,6 +20,9 @@ type Search { free: List<Span>, holds: Holds, options: Options }
 
 data Proposal { center: Span, repeats: List<Span> }
 
+// Where a round's passages come from.
+type Source = streaks(Pace) | flaws
+
 pub fn find(
   size: Size,
   options: Options,
@@ -35,10 +38,14 @@ pub fn find(
   }
 
   // A strong streak can hide a weak one beside it, so what's left free is searched again.
-  var pace = Pace.varied
+  var source = Source.streaks(:varied)
   loop {
     count = layout.centers.size
-    passages = streaks.passages(search.free, pace, search.holds, options, compare)
+    passages = match source {
+      :streaks(pace) => streaks.passages(search.free, pace, search.holds, options, compare)
+      :flaws => flaws.hidden_passages(search.free, search.holds, options, compare)
+    }
+
     var tried = Set<Span>()
     for passage in passages {
       while search.seeds_in(passage).first_where(each => not tried.has(each)) is some(seed) {
@@ -54,10 +61,12 @@ pub fn find(
 
     if layout.centers.size > count {
       margins.trim(edit layout, count, search.holds, options, compare)
-      (search.free, pace) = (layout.free_regions(options.min_length), :varied)
-    } else if pace is :varied and not passages.is_empty() {
+      (search.free, source) = (layout.free_regions(options.min_length), :streaks(:varied))
+    } else if source is :streaks(:varied) and not passages.is_empty() {
       // A streak that bends too far to be a repeat can still hide an even one.
-      pace = :even
+      source = :streaks(:even)
+    } else if source is :streaks(_) {
+      source = :flaws
     } else {
       joins.join_all(edit layout, search.holds, options, compare)
       flaws.reach_past(edit layout, search.holds, options, compare)

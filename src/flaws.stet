@@ -6,6 +6,7 @@ import ./holds { Holds }
 import ./layout { Layout }
 import ./options { Options }
 import ./reach { Edge, Reach, Side }
+import ./runs
 import ./span { Span }
 import ./table { NotFinite }
 
@@ -27,6 +28,35 @@ pub fn reach_past(
       }
     }
   }
+}
+
+// Returns the repeated passages that a flaw divides into two runs, neither long enough to be a
+// streak. The longest are first.
+pub fn hidden_passages(
+  regions: [Span],
+  holds: Holds,
+  options: Options,
+  compare: pure fn(Int, Int) -> F64 fails NotFinite,
+) -> List<Span> {
+  // Shorter passages than this are too often chance.
+  shortest = 3 * options.min_length / 2 + 2
+
+  // Each run is twice as long as the flaw, so the longer is at least two fifths of the passage.
+  long_run = (2 * shortest).ceil_div(5)
+  var passages = List<Span>()
+  for at, rows in regions {
+    for columns in regions[at..] {
+      for (earlier, later) in runs.between(rows, columns, long_run, holds, options, compare) {
+        for side in Side.all {
+          edges = [Edge(earlier, side, rows), Edge(later, side, columns)]
+          found = grown(edges, earlier.length() / 2, holds, options, compare) else continue
+          if found.all(each => each.length() >= shortest) { passages.extend(found) }
+        }
+      }
+    }
+  }
+
+  passages.sorted_by(passage => -passage.length())
 }
 
 // A cycle that directly repeats may really start before a flaw. It then ends that much earlier too.
