@@ -335,6 +335,24 @@ test excerpt_of {
   "abcdeXghij0123abcdYfghij4567abcdefghij" => "28..38 abcdefghij"
 }
 
+test "the excerpt isn't a silence if something else comes back" {
+  expect_form(".......... abcdefgh 0123 abcdefgh ..........", "A B C B A")
+  expect excerpt_of("..........abcdefgh0123abcdefgh..........") == "10..18 abcdefgh"
+  expect_form("x.......... abcdefgh 0123 abcdefgh ..........y", "A B C B A")
+  expect excerpt_of("x..........abcdefgh0123abcdefgh..........y") == "11..19 abcdefgh"
+}
+
+test "the excerpt is a silence if nothing else comes back" {
+  expect_form(".......... abcdefgh ..........", "A B A")
+  expect excerpt_of("..........abcdefgh..........") == "0..10 .........."
+}
+
+test "a passage with a long pause in it can be the excerpt" {
+  song = "abcdef.......... abcdef.......... MNOPQRST 0123 MNOPQRST"
+  expect_form(song, "A A B C B")
+  expect excerpt_of(song.replace(" ", "")) == "0..16 abcdef.........."
+}
+
 test "a family gathers round its middle, and likeness doesn't pass along a chain" {
   // Each version is within the threshold of the next, and of no other.
   frames = List.filled_by(40, i => (i % 8, i / 8))
