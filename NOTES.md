@@ -14,9 +14,6 @@
   distance and a threshold of -1, 300 frames of normal noise come apart 1 time in 100 at a deviation
   of 0.3, about 35 times at 0.4, and nearly always at 0.5. Overlooking clicks would keep rule 9
   there, but would take a metronome, or a machine that mostly idles, for one silence.
-- **May the excerpt be a silence?** Here it may, by rule 5, so for
-  `..........abcdefgh0123abcdefgh..........` it's the dots. The alternative is to choose a steady
-  stretch only if nothing else comes back.
 - **May a return lack frames at both ends?** The owner's rule says its start or its end. Here it may
   lack fewer than `min_length` at each, so long as more than half of the passage comes back.
 - **May a silence make up its length with the notes beside it?** Here it may, since they look just
@@ -30,7 +27,8 @@
 3. Sections share a label only if each meets the threshold against that label's representative.
 4. An alignment pairs every frame of both passages, never goes backward, and keeps to the limits on
    pace.
-5. The excerpt is a passage that really comes back, and no other family's repeats cover more frames.
+5. The excerpt is a passage that really comes back, and is only steady, as a silence is, if all that
+   comes back is. No other family that could be chosen has repeats that cover more frames.
 6. A similarity that isn't a finite number is reported, and never turned into a form.
 7. How alike two sections are is the mean over the frames of both, along their best alignment, so a
    few frames may fall short.

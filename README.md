@@ -52,7 +52,8 @@ unrelated frames do.
 | `form()` | The labels as text. Each section that never comes back has a letter of its own |
 | `sections` | In order, each with its `span` of frames, its `label`, and its `alignment` to the label's representative, which is none for the representative itself |
 | `families[label]` | The `representative`, which is the member that's closest to the others, and its `repeats` |
-| `excerpt()` | The representative whose repeats cover the most frames, or none if nothing comes back |
+| `steady_labels` | The families that are steady, as a silence is. The representative has one steady stretch of at least `min_length` frames, and fewer than `min_length` other frames |
+| `excerpt()` | The representative whose repeats cover the most frames, or none if nothing comes back. It's only a steady family's if no other comes back |
 
 An alignment lists the `pairs` of frames that correspond. Its `similarity` is the mean, over the
 frames of both passages, of each frame's similarity to its partners. To line up two repeats with each
@@ -117,9 +118,10 @@ For `find`:
 - The sections cover the frames exactly, in order, with no gap, overlap or empty section.
 - A family lists exactly the sections with its label, and its representative is one of them. Labels
   go by first appearance.
-- The excerpt is a section, and another that lies apart from it has the same label. No family's
-  repeats cover more frames than its own, and a tie goes to the first. It's none only if no family has
-  any repeats.
+- The excerpt is a section, and another that lies apart from it has the same label. It's chosen among
+  the families that come back and aren't in `steady_labels`, or if there are none, among those that
+  are. None of those has repeats that cover more frames than its own, and a tie goes to the first.
+  It's none only if no family has any repeats. Telling which families are steady is only tested.
 
 For every alignment, from `find` or `align`:
 - The two passages don't overlap. `align` returns none just if they do, or if one is more than twice

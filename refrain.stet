@@ -4,6 +4,7 @@ pub module
 
 import ./src/alignment
 import ./src/families
+import ./src/holds
 import ./src/options
 import ./src/scoring
 import ./src/slivers
@@ -76,9 +77,10 @@ fn analyze(
     structure.are_scored(result.sections, result.families, compare)
   }
 
-  var layout = families.find(size, options, compare)
+  steady = holds.find(size, options.threshold, compare)
+  var layout = families.find(size, steady, options, compare)
   slivers.absorb(edit layout, options, compare)
-  structure.of(layout, options, compare)
+  structure.of(layout, steady, options, compare)
 }
 
 // Lines up any two passages as well as they can be, however alike they are. There's no alignment if

@@ -16,7 +16,7 @@ import ./table { NotFinite }
 import ./trail
 
 // What one family is chosen from.
-type Search { free: List<Span>, holds: Holds, options: Options }
+type Search { free: List<Span>, holds: read Holds, options: Options }
 
 data Proposal { center: Span, repeats: List<Span> }
 
@@ -25,25 +25,22 @@ type Source = streaks(Pace) | flaws
 
 pub fn find(
   size: Size,
+  holds: Holds,
   options: Options,
   compare: pure fn(Int, Int) -> F64 fails NotFinite,
 ) -> Layout {
   claim if succeeds { result.size == size }
 
   var layout = Layout.new(size)
-  var search = Search {
-    free: layout.free_regions(options.min_length),
-    holds: holds.find(size, options.threshold, compare),
-    options,
-  }
+  var search = Search { free: layout.free_regions(options.min_length), holds, options }
 
   // A strong streak can hide a weak one beside it, so what's left free is searched again.
   var source = Source.streaks(:varied)
   loop {
     count = layout.centers.size
     passages = match source {
-      :streaks(pace) => streaks.passages(search.free, pace, search.holds, options, compare)
-      :flaws => flaws.hidden_passages(search.free, search.holds, options, compare)
+      :streaks(pace) => streaks.passages(search.free, pace, holds, options, compare)
+      :flaws => flaws.hidden_passages(search.free, holds, options, compare)
     }
 
     var tried = Set<Span>()
@@ -60,7 +57,7 @@ pub fn find(
     }
 
     if layout.centers.size > count {
-      margins.trim(edit layout, count, search.holds, options, compare)
+      margins.trim(edit layout, count, holds, options, compare)
       (search.free, source) = (layout.free_regions(options.min_length), :streaks(:varied))
     } else if source is :streaks(:varied) and not passages.is_empty() {
       // A streak that bends too far to be a repeat can still hide an even one.
@@ -68,8 +65,8 @@ pub fn find(
     } else if source is :streaks(_) {
       source = :flaws
     } else {
-      joins.join_all(edit layout, search.holds, options, compare)
-      flaws.reach_past(edit layout, search.holds, options, compare)
+      joins.join_all(edit layout, holds, options, compare)
+      flaws.reach_past(edit layout, holds, options, compare)
       return layout
     }
   }

@@ -1,5 +1,6 @@
 // A hold is a steady stretch, such as a silence or a held pose. Any piece of one matches any other,
 // but nothing has gone away and come back, so it has to count as a single passage.
+import ./options { Options }
 import ./span { Span }
 import ./table { NotFinite }
 import ./trail
@@ -49,6 +50,46 @@ pub fn Holds.size(self) -> Size { @of_frame.size }
 pub fn Holds.at(self, frame: Int) -> Span { @of_frame[frame] }
 
 pub fn Holds.is_steady(self, span: Span) -> Bool { @at(span.start).contains(span) }
+
+// A hold that begins in a fade can end partway through the silence after it. The rest of that
+// silence is then a hold of its own, though all of it is like the frame just before it.
+pub fn Holds.are_one_stretch(
+  self,
+  a: Span,
+  b: Span,
+  threshold: F64,
+  compare: pure fn(Int, Int) -> F64 fails NotFinite,
+) -> Bool {
+  (earlier, later) = if a.start < b.start { (a, b) } else { (b, a) }
+  if earlier.end != later.start or not @is_steady(earlier) or not @is_steady(later) { return false }
+  for frame in later.start..later.end {
+    if compare(earlier.end - 1, frame) < threshold { return false }
+  }
+
+  true
+}
+
+// Whether the span has one steady stretch that could be a section, and too few other frames for
+// one.
+pub fn Holds.is_mostly_steady(
+  self,
+  span: Span,
+  options: Options,
+  compare: pure fn(Int, Int) -> F64 fails NotFinite,
+) -> Bool {
+  var start = span.start, end = span.start, longest = 0
+  while end < span.end {
+    piece = Span { start: end, end: min(@at(end).end, span.end) }
+    if end > span.start and not @are_one_stretch(@at(end - 1), piece, options.threshold, compare) {
+      start = piece.start
+    }
+
+    end = piece.end
+    longest = max(longest, end - start)
+  }
+
+  longest >= options.min_length and span.length() - longest < options.min_length
+}
 
 // Moves both ends outward, so that neither cuts a hold.
 pub fn Holds.widened(self, span: Span) -> Span {

@@ -38,30 +38,9 @@ pub fn find(
   }
 
   best_disjoint(matches).map(each => each.span).filter(span => {
-    not is_one_stretch(passage, span, holds, options, compare)
+    not holds.are_one_stretch(passage, span, options.threshold, compare)
       and alignment.as_repeats(passage, span, options, compare) is not none
   })
-}
-
-// A hold that begins in a fade can end partway through the silence after it. The rest of that
-// silence is then a hold of its own, though all of it is like the frame just before it.
-fn is_one_stretch(
-  a: Span,
-  b: Span,
-  holds: Holds,
-  options: Options,
-  compare: pure fn(Int, Int) -> F64 fails NotFinite,
-) -> Bool {
-  (earlier, later) = if a.start < b.start { (a, b) } else { (b, a) }
-  if earlier.end != later.start or not holds.is_steady(earlier) or not holds.is_steady(later) {
-    return false
-  }
-
-  for frame in later.start..later.end {
-    if compare(earlier.end - 1, frame) < options.threshold { return false }
-  }
-
-  true
 }
 
 // Returns the places that match the passage if up to `slack` frames are left off each of its ends.

@@ -1,6 +1,7 @@
 // The answer that callers get, and how it's put together from a layout.
 import ./alignment { Alignment }
 import ./centers
+import ./holds { Holds }
 import ./layout { Layout }
 import ./options { Options }
 import ./scoring
@@ -19,27 +20,59 @@ pub data Section {
 // The sections that share a label. A section that never comes back is a family with no repeats.
 pub data Family { representative: Span, repeats: List<Span> }
 
-// The families are in the order that they first appear.
-pub data Structure { sections: List<Section>, families: List<Family> }
+pub data Structure {
+  sections: List<Section>,
+  // In the order that they first appear.
+  families: List<Family>,
+  // The families whose representative is a steady stretch, such as a silence, and little else.
+  steady_labels: List<Size> = [],
+}
 
 // The sections' labels, as in "A B A C B".
 pub fn Structure.form(self) -> Text { @sections.map(section => section.name()).join(" ") }
 
 // The passage that best represents the whole, which is the representative whose repeats cover the
-// most frames. A tie goes to the family that appears first. It's none if nothing comes back.
+// most frames. A steady family is only chosen if no other comes back. A tie goes to the family that
+// appears first. It's none if nothing comes back.
 pub fn Structure.excerpt(self) -> Span? {
   claim (result is none) == @families.all(family => family.repeats.is_empty())
   claim if result is some(excerpt) {
     any label, chosen in @families {
       chosen.representative == excerpt
-        and not chosen.repeats.is_empty()
-        and every other in @families { covered(other) <= covered(chosen) }
-        and every earlier in @families[..label] { covered(earlier) < covered(chosen) }
+        and is_candidate(self, label)
+        and every at, other in @families {
+          if is_candidate(self, at) {
+            covered(other) <= covered(chosen) and (at >= label or covered(other) < covered(chosen))
+          }
+        }
     }
   }
 
-  best = try @families.max_by(family => family.repeated_frames())
-  if best.repeats.is_empty() { none } else { best.representative }
+  // Nobody gets a silent preview if something else comes back.
+  claim every at, other in @families {
+    if not other.repeats.is_empty() and not @steady_labels.has(at) {
+      any label, chosen in @families {
+        result == chosen.representative and not @steady_labels.has(label)
+      }
+    }
+  }
+
+  labels = List.filled_by(@families.size, label => label)
+  best = try labels.max_by(label => {
+    frames = @families[label].repeated_frames()
+    (frames > 0 and not @steady_labels.has(label), frames)
+  })
+
+  if @families[best].repeats.is_empty() { none } else { @families[best].representative }
+}
+
+// The family comes back, and either it isn't steady or all that come back are.
+spec fn is_candidate(found: Structure, label: Int) -> Bool {
+  0 <= label < found.families.size
+    and not found.families[label].repeats.is_empty()
+    and (not found.steady_labels.has(label) or every at, other in found.families {
+      other.repeats.is_empty() or found.steady_labels.has(at)
+    })
 }
 
 spec fn covered(family: Family) -> Int { family.repeats.sum(span => span.end - span.start) }
@@ -64,6 +97,7 @@ pub fn Section.name(self) -> Text {
 
 pub fn of(
   layout: Layout,
+  holds: Holds,
   options: Options,
   compare: pure fn(Int, Int) -> F64 fails NotFinite,
 ) -> Structure {
@@ -121,7 +155,21 @@ pub fn of(
     }
   }
 
-  Structure { sections, families }
+  Structure { sections, families, steady_labels: steady_labels(families, holds, options, compare) }
+}
+
+fn steady_labels(
+  families: [Family],
+  holds: Holds,
+  options: Options,
+  compare: pure fn(Int, Int) -> F64 fails NotFinite,
+) -> List<Size> {
+  var labels = List<Size>()
+  for label, family in families {
+    if holds.is_mostly_steady(family.representative, options, compare) { labels.push(label) }
+  }
+
+  labels
 }
 
 // Returns each piece's representative. A free piece is its own.
