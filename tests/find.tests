@@ -239,6 +239,10 @@ test "a return that lacks a little doesn't let in one that lacks a section's wor
   expect_form(song, "A B C B D B E B F B G B H B I B J B K B L", threshold: 1.0)
 }
 
+test "an exact copy of another section isn't labeled as new" {
+  expect_form(".... ffffcg fffffffff ha ffffcg fffffffh ....", "A B B C B B A")
+}
+
 test "a few stray frames join a neighbor" {
   expect outline("abcdefghij-abcdefghij=abcdefghij+").split(' ').count() == 3
   expect outline("-abcdefghijWXYZabcdefghij") == "A:-abcdefghij B:WXYZ A:abcdefghij"
