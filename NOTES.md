@@ -39,6 +39,8 @@
     README.md gives the limit on this.
 11. A verse with one short flaw is found whole, if what lies beyond the flaw matches for twice as
     long. README.md gives the limits on this.
+12. A section of at least `min_length` frames isn't labeled as never coming back if another has
+    exactly the same frames, unless one is only a piece of a steady stretch, or rule 3 forbids it.
 
 ## Other rules
 - The similarity function gets the earlier frame first, and is never asked about a frame and itself.
@@ -67,6 +69,8 @@
 - A steady stretch matches only other whole steady stretches, within `max_stretch` of its length. As
   in any repeat, a few frames may be flaws, and they count toward the length.
 - A family isn't trimmed if that would split a steady stretch.
+- Frames are only known by their similarity, so an exact copy is a section of the same length whose
+  every frame meets the threshold against its counterpart.
 - Neighboring passages that never come back are one section.
 - Fewer than `min_length` frames beside a repeat join a neighboring section. They stay a section of
   their own if that would take a family outside the threshold or `max_stretch`.

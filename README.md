@@ -98,10 +98,12 @@ It looks for diagonal streaks in the table that compares every frame with every 
 bend where the pace changes. The passage with the strongest streak then takes all of its repeats as
 a family, unless a part of it also comes back alone, which goes first. That goes on among the frames
 that are left. A family is then trimmed if that gains it a return, and families that only ever occur
-together are joined. Last, each family reaches past the flaws at its ends. The search is greedy, so
-it can miss or break up a repeat that only just meets the threshold, or that's tangled with chance
-likenesses. It can even label two identical sections apart, mostly where they're short or steady. NOTES.md has the
-finer rules.
+together are joined. Each family then reaches past the flaws at its ends. Last, a section that's left
+over takes the label of any exact copy of it, unless one is only a piece of a steady stretch.
+
+The search is greedy, so it can miss or break up a repeat that only just meets the threshold, or
+that's tangled with chance likenesses. Two identical sections that are each in a family with repeats
+may stay apart. NOTES.md has the finer rules.
 
 Time grows with the square of the length. With a cheap similarity function, 5,000 frames take a
 second or two at most. 20,000 take 1 to 4 seconds if they're like a song, and 10 to 25 if much of

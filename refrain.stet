@@ -3,6 +3,7 @@
 pub module
 
 import ./src/alignment
+import ./src/copies
 import ./src/families
 import ./src/holds
 import ./src/options
@@ -80,6 +81,7 @@ fn analyze(
   steady = holds.find(size, options.threshold, compare)
   var layout = families.find(size, steady, options, compare)
   slivers.absorb(edit layout, options, compare)
+  copies.gather(edit layout, steady, options, compare)
   structure.of(layout, steady, options, compare)
 }
 
