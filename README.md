@@ -39,13 +39,13 @@ call fails with `NotFinite`, which names the two frames.
 
 | Option | What it means | How to choose it |
 |-|-|-|
-| `threshold` | The lowest mean similarity that counts as a repeat | About halfway between what matching frames score and what unrelated ones do |
+| `threshold` | The lowest mean similarity that counts as a repeat | Just under what matching frames score, about a sixth of the way down to what unrelated ones do. For frames of chords and a cosine, start at 0.9 |
 | `min_length` | The fewest frames in a repeated section | About half of the shortest section that you expect. Much less, and chance likenesses become sections |
 | `max_stretch` | How many times as long as its representative a repeat may be, or the reverse | From 1 to 2. The default is 1.5 |
 
-Where frames often match by chance, as in a song of a few chords, raise both `threshold` and
-`min_length`. An alignment picks the pairs that match best, so unrelated passages score higher than
-unrelated frames do.
+Halfway down is much too low. An alignment picks the pairs that match best, so unrelated passages
+score higher than unrelated frames do. Where frames often match by chance, as in a song of a few
+chords, raise `min_length` too.
 
 | In a `Structure` | What it holds |
 |-|-|
@@ -166,7 +166,8 @@ No proof says that any repeat is found, and one section for the whole sequence w
   | 4 | 13 | 47 | 92 |
 
   Those are at a threshold of 0.8. At 0.9 and a `min_length` of 6, plain songs of 6 chords have each
-  fault in up to 3 of 100.
+  fault in up to 3 of 100. With 12 triads that are compared by the notes they share, 289 songs of 300
+  have no fault at 0.9.
 
 - A steady stretch is never two sections, and neither it nor a slow drift is a repeat of itself. A
   click or strong noise can end one, and its pieces may then be repeats. NOTES.md has the limit.

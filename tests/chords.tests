@@ -90,6 +90,29 @@ test "stricter options, as README.md advises, clear up most songs of six chords"
   expect faults.chorus_apart + faults.verse_apart <= 8 and faults.merged <= 6 and faults.strays <= 7
 }
 
+// The major and minor triads on six roots, each a fifth above the last.
+fn triad(chord: Int) -> [Int; 3] {
+  root = chord / 2 * 7
+  [root % 12, (root + 3 + chord % 2) % 12, (root + 7) % 12]
+}
+
+// This is the cosine of two frames that have a 1 for each note of their chord.
+fn shared_notes(a: Int, b: Int) -> F64 { F64(triad(a).count(note => triad(b).has(note))) / 3.0 }
+
+test "README.md's threshold for chords gets nearly every song right, though they share notes" {
+  set_time_limit(120s)
+  var right = 0
+  for seed in 0..songs_per_style {
+    var rng = random.new(seed), faults = Faults(0, 0, 0, 0)
+    song = draw_song(Style { chords: 12 }, edit rng)
+    found = refrain.find(song.frames, Options { threshold: 0.9, min_length: 4 }, shared_notes)
+    faults.add(song, found.sections)
+    right += Int(faults == Faults(0, 0, 0, 0))
+  }
+
+  expect right >= 289
+}
+
 test "the rules hold for any song of a few chords" (seed: u32) {
   var rng = random.new(seed)
   song = draw_song(draw_style(edit rng), edit rng)

@@ -99,7 +99,7 @@ test "a silence with normal noise is one section" {
   expect refrain.find(frames, options, closeness).form() == "A"
 }
 
-// The threshold is halfway between a tick and the rest, as README.md advises.
+// The threshold is halfway between a tick and the rest.
 test "cycles that differ from silence by one tick are still cycles" (seed: u32) {
   var rng = random.new(seed)
   (period, count) = (rng.between(8, 40), rng.between(3, 8))
