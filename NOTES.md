@@ -4,7 +4,8 @@
 - **Which matters more, rule 11 to the letter or the songs of few chords?** Taken to the letter, it
   merges parts in 3 more of the 3,600 songs in tests/chords.tests. So two kinds of run are taken for
   chance. One changes pace just after notes were added or left out. The other is only long enough
-  with the rest of a note that's held right through the flaw, as `cd` is in `cccd` against `cacd`.
+  with the rest of a note that's held right through the flaw, as `cd` is in `cccd` against `cacd`,
+  and follows a passage of less than 1.5 times `min_length`.
 - **Should a short verse be found with fewer than `min_length` frames on both sides of its flaw?**
   Here it has to be half as long again as `min_length`, plus two frames. So at a `min_length` of 4,
   `abcdefg` and `abc?efg` aren't repeats. Finding all such verses puts a stray section in about 75

@@ -40,10 +40,13 @@ fn Edge.held_with(self, at: Int, count: Int, holds: Holds) -> Int {
 }
 
 // Whether the run from `start` to `end` is twice as long as the flaw before it.
-fn Edge.has_long_run(self, start: Int, end: Int, holds: Holds) -> Bool {
-  // A hold that goes on right through the flaw is one run, and what follows it is another.
+fn Edge.has_long_run(self, start: Int, end: Int, holds: Holds, options: Options) -> Bool {
+  // A passage that's barely a section may be chance itself. There, a hold that goes on right
+  // through the flaw is one run, and what follows it is another.
   held = @held_with(-1, end, holds)
-  if held > start { return max(held - start, end - held) >= 2 * start }
+  if held > start and 2 * @passage.length() < 3 * options.min_length {
+    return max(held - start, end - held) >= 2 * start
+  }
 
   // At another pace, a trail may leave out a few frames of the hold on either side of the flaw.
   // They aren't counted in it, so long as they're the lesser part.
@@ -131,8 +134,8 @@ fn with_long_run(
     if back > 0 { score += gain }
     if gain > 0.0
         and score > 0.0
-        and first.has_long_run(row, reach.rows, holds)
-        and second.has_long_run(column, reach.columns, holds) {
+        and first.has_long_run(row, reach.rows, holds, options)
+        and second.has_long_run(column, reach.columns, holds, options) {
       return Reach {
         ..reach,
         run: Trail { ..reach.run, score, start_row: row, start_column: column },

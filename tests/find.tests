@@ -107,6 +107,7 @@ test "a run may have a wrong note of its own, if it meets the threshold" {
 test "a repeat reaches past a wrong frame within a held note" {
   expect_form("abcdefghijklmmmmmm 01234 abcdefghijklmm?mmm", "A B A", threshold: 0.9)
   expect_form("abcdefghijklmmmnn 01234 abcdefghijklm?mnn", "A B A", threshold: 0.9)
+  expect_form("abcdefghijklmmmn 01234 abcdefghijklm?mn", "A B A", threshold: 0.9)
 }
 
 test "a repeat doesn't reach into another repeated section" {
