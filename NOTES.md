@@ -10,17 +10,6 @@
   Here it has to be half as long again as `min_length`, plus two frames. So at a `min_length` of 4,
   `abcdefg` and `abc?efg` aren't repeats. Finding all such verses puts a stray section in about 75
   more of those songs.
-- **Is a silence with a click in it still one passage?** Here it isn't, unless the click only just
-  misses the threshold, so `aaaaaaaaXaaaaaaaa` is A A. Strong noise does the same. Under a negated
-  distance and a threshold of -1, 300 frames of normal noise come apart 1 time in 100 at a deviation
-  of 0.3, about 35 times at 0.4, and nearly always at 0.5. Overlooking clicks would keep rule 9
-  there, but would take a metronome, or a machine that mostly idles, for one silence.
-- **May a return lack frames at both ends?** The owner's rule says its start or its end. Here it may
-  lack fewer than `min_length` at each, so long as more than half of the passage comes back.
-- **May a silence make up its length with the notes beside it?** Here it may, since they look just
-  like wrong notes at the end of a varied return. So at a threshold of 0.8, `aaaabcdeaaaaaaa` is A B
-  A, with `aaaab` as the first A, though 7 is more than 1.5 times 4. Refusing that also lost a real
-  chorus in tests/chords.tests.
 
 ## Rules that must always hold
 1. Every frame is in exactly one section, and the sections are in order.
@@ -56,6 +45,8 @@
 - A passage is divided where a part of it occurs at least a quarter more often than the whole, if
   that leaves a rest of at least `min_length`. It isn't divided just because of varied returns that
   lack its lead-in or tail.
+- A return may lack frames at both ends, fewer than `min_length` at each, so long as more than half of
+  the passage comes back.
 - A family keeps its lead-in or tail if every return meets the threshold against the whole anyway.
 - A return that lacks a lead-in or tail is taken out of a weaker family, if that one's members still
   match without it. A family that's left with one member is given up.
@@ -64,11 +55,17 @@
 - Cycles that follow each other directly are cut at the point where their repetition is first seen.
   That may be before a flaw, if it makes room for one more cycle. Cycles shorter than `min_length`
   are grouped.
+- A click or strong noise may end a steady stretch, so `aaaaaaaaXaaaaaaaa` is A A. Under a negated
+  distance and a threshold of -1, 300 frames of normal noise come apart 1 time in 100 at a deviation
+  of 0.3, about 35 times at 0.4, and nearly always at 0.5. A passage with such a click in it needn't
+  count as steady, so it can be the excerpt.
 - A lone frame doesn't end a steady stretch if it falls short of the threshold by less than half of
   what the next frame passes it by.
 - Two steady stretches that touch aren't repeats if all of the second is like the first's last frame.
 - A steady stretch matches only other whole steady stretches, within `max_stretch` of its length. As
   in any repeat, a few frames may be flaws, and they count toward the length.
+- A silence may make up its length with the notes beside it. So at a threshold of 0.8,
+  `aaaabcdeaaaaaaa` is A B A, with `aaaab` as the first A, though 7 is more than 1.5 times 4.
 - A family isn't trimmed if that would split a steady stretch.
 - Frames are only known by their similarity, so an exact copy is a section of the same length whose
   every frame meets the threshold against its counterpart.

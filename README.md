@@ -68,13 +68,13 @@ holds in each performance:
 - None of those frames is in another repeated section, and no steady stretch would be cut.
 - The whole section still meets the threshold and `max_stretch` against its representative.
 
-A shorter run may be chance, so the repeat may end at the flaw. At a threshold of 0.9 and a
-`min_length` of 10, `abcdefghijklmnopqrst` comes back whole with a wrong note anywhere from `c` to
-`r`, but not at `b` or `s`. There are other limits:
+A shorter run may be chance, so the repeat may end at the flaw. Of `abcdefghijkl01xyz` and
+`abcdefghijkl78xyz`, it needn't take in `xyz`. There are other limits:
 - With fewer than `min_length` frames on both sides of its flaw, a verse needs an even pace, and at
   least 1.5 times `min_length` frames, plus two.
-- A verse that's sung in two pairs can still be divided at its flaw, where the search has made the
-  frames beyond it part of another repeated section.
+- A verse can still be divided at its flaw, where the search has made the frames beyond it part of
+  another repeated section. That happens to some that are sung in two pairs, and to some with notes
+  added or missing far from either end.
 - Two rare kinds of run are taken for chance. NOTES.md has them.
 
 ### A shared lead-in or tail
@@ -150,6 +150,11 @@ No proof says that any repeat is found, and one section for the whole sequence w
   parts can be told apart, forms under noise and changes of pace, and sequences of 12,000 frames.
 - A verse stays one section if its flaws are short, and at least `min_length` frames from its ends
   and from each other.
+- A verse is whole if the run beyond its flaw is twice as long. The tests draw wrong notes,
+  changes of pace and verses in a row, and added or missing notes near an end.
+- A silence isn't the excerpt if something else comes back, even with some noise or after a fade.
+- No section is labeled as new if another is an exact copy, unless one is a piece of a steady stretch
+  or they're shorter than `min_length`.
 - At a threshold of 1, no exact repeat is left among the sections that never come back, at any
   `max_stretch`. A piece of a steady stretch doesn't count.
 - The scale of the similarity doesn't matter, and memory doesn't grow as the table does.
