@@ -47,8 +47,11 @@ pub fn hidden_passages(
   for at, rows in regions {
     for columns in regions[at..] {
       for (earlier, later) in runs.between(rows, columns, long_run, holds, options, compare) {
+        // The two may be in one region, and can't grow into each other.
+        first = Span { start: rows.start, end: min(rows.end, later.start) }
+        second = Span { start: max(columns.start, earlier.end), end: columns.end }
         for side in Side.all {
-          edges = [Edge(earlier, side, rows), Edge(later, side, columns)]
+          edges = [Edge(earlier, side, first), Edge(later, side, second)]
           found = grown(edges, earlier.length() / 2, holds, options, compare) else continue
           if found.all(each => each.length() >= shortest) { passages.extend(found) }
         }

@@ -6,12 +6,20 @@ import ./songs { draw_any_options, draw_song, draw_style, same_note }
 // With positions as the frames, a similarity function knows which two it's asked about.
 fn positions(count: Size) -> List<Int> { List.filled_by(count, at => at) }
 
-test "the earlier frame goes first, and no frame is compared with itself" (seed: u32) {
+fn expect_earlier_first(seed: u32) {
   var rng = random.new(seed)
   notes = draw_song(draw_style(edit rng), edit rng).frames
   expect refrain.find(positions(notes.size), draw_any_options(edit rng), (a, b) => {
     if a < b { same_note(notes[a], notes[b]) } else { F64.nan() }
   }) succeeds
+}
+
+test "the earlier frame goes first, and no frame is compared with itself" (seed: u32) {
+  expect_earlier_first(seed)
+}
+
+test "that holds where one side of a short run could reach into the other" {
+  expect_earlier_first(2326035630)
 }
 
 test "a frame that can't be compared is reported, wherever it is" (seed: u32) {
