@@ -1,25 +1,19 @@
 # Notes
 
 ## Open questions
-- **Which matters more, rule 11 to the letter or the songs of few chords?** Taken to the letter, it
-  merges parts in 3 more of the 3,600 songs in tests/chords.tests. So two kinds of run are taken for
-  chance. One changes pace just after notes were added or left out. The other is only long enough
-  with the rest of a note that's held right through the flaw, as `cd` is in `cccd` against `cacd`,
-  and follows a passage of less than 1.5 times `min_length`.
-- **Should a short verse be found with fewer than `min_length` frames on both sides of its flaw?**
-  Here it has to be half as long again as `min_length`, plus two frames. So at a `min_length` of 4,
-  `abcdefg` and `abc?efg` aren't repeats. Finding all such verses puts a stray section in about 75
-  more of those songs.
+None.
 
 ## Rules that must always hold
-1. Every frame is in exactly one section, and the sections are in order.
+1. Every frame is in exactly one section, and the sections are in order. Each rest is one section,
+   and no frame of a rest is in any other.
 2. A passage is never a repeat of itself, or of one that overlaps it.
 3. Sections share a label only if each meets the threshold against that label's representative.
 4. An alignment pairs every frame of both passages, never goes backward, and keeps to the limits on
    pace.
 5. The excerpt is a passage that really comes back, and is only steady, as a silence is, if all that
    comes back is. No other family that could be chosen has repeats that cover more frames.
-6. A similarity that isn't a finite number is reported, and never turned into a form.
+6. A similarity that isn't a finite number is reported, and never turned into a form. It's never
+   asked about a frame of a rest.
 7. How alike two sections are is the mean over the frames of both, along their best alignment, so a
    few frames may fall short.
 8. One section may take 1.5 times as long as another, which the caller can change, and may briefly
@@ -30,7 +24,13 @@
 11. A verse with one short flaw is found whole, if what lies beyond the flaw matches for twice as
     long. README.md gives the limits on this.
 12. A section of at least `min_length` frames isn't labeled as never coming back if another has
-    exactly the same frames, unless one is only a piece of a steady stretch, or rule 3 forbids it.
+    exactly the same frames, unless one is a rest or only a piece of a steady stretch, or rule 3
+    forbids it.
+13. A rest is a whole run of at least `min_rest` idle frames. Two are one, with the frames between
+    them, if those are fewer than both `min_rest` and `min_length`. Nothing else is part of a rest.
+14. A rest has no letter and no alignment, is no repeat of anything, and is never the excerpt.
+15. How long a rest lasts changes nothing else. Adding idle frames to the end of one only moves the
+    frame numbers after it, which are always positions in the recording as it was passed.
 
 ## Other rules
 - The similarity function gets the earlier frame first, and is never asked about a frame and itself.
@@ -40,10 +40,17 @@
   longer can still pass as a flaw, by being lined up with fewer frames.
 - A flaw may be wrong, added or missing notes. The run beyond it starts and ends with frames that
   match, and may have flaws of its own. A repeat may reach past one flaw after another.
+- Two kinds of run beyond a flaw are taken for chance, in spite of rule 11. One changes pace just
+  after notes were added or left out. The other is only long enough with the remainder of a note
+  that's held right through the flaw, as `cd` is in `cccd` against `cacd`, and follows a passage of
+  less than 1.5 times `min_length`.
+- A verse with fewer than `min_length` frames on both sides of its flaw has to be half as long again
+  as `min_length`, plus two frames. So at a `min_length` of 4, `abcdefg` and `abc?efg` aren't repeats.
 - Parts that only ever occur together are one section, so verse, refrain, verse, refrain is A A.
-  That holds with a flaw between them too, if the whole still meets the threshold.
+  That holds with a flaw between them too, if the whole still meets the threshold, but never with a
+  rest between them. A cycle that's interrupted by a rest is two pieces.
 - A passage is divided where a part of it occurs at least a quarter more often than the whole, if
-  that leaves a rest of at least `min_length`. It isn't divided just because of varied returns that
+  that leaves at least `min_length` frames. It isn't divided just because of varied returns that
   lack its lead-in or tail.
 - A return may lack frames at both ends, fewer than `min_length` at each, so long as more than half of
   the passage comes back.
@@ -54,7 +61,9 @@
   they may beside any repeat.
 - Cycles that follow each other directly are cut at the point where their repetition is first seen.
   That may be before a flaw, if it makes room for one more cycle. Cycles shorter than `min_length`
-  are grouped.
+  are grouped. They're cut to start where a rest ends instead, if that makes room for more whole
+  cycles.
+- Cycles share a label whatever rests lie between them, and a set is cut into its cycles.
 - A click or strong noise may end a steady stretch, so `aaaaaaaaXaaaaaaaa` is A A. Under a negated
   distance and a threshold of -1, 300 frames of normal noise come apart 1 time in 100 at a deviation
   of 0.3, about 35 times at 0.4, and nearly always at 0.5. A passage with such a click in it needn't
@@ -69,12 +78,13 @@
 - A family isn't trimmed if that would split a steady stretch.
 - Frames are only known by their similarity, so an exact copy is a section of the same length whose
   every frame meets the threshold against its counterpart.
-- Neighboring passages that never come back are one section.
-- Fewer than `min_length` frames beside a repeat join a neighboring section. They stay a section of
-  their own if that would take a family outside the threshold or `max_stretch`.
+- Neighboring passages that never come back are one section, unless a rest parts them.
+- Fewer than `min_length` frames beside a repeat join a neighboring section, but never a rest. They
+  stay a section of their own if that would take a family outside the threshold or `max_stretch`.
 - Labels go by first appearance, and AA follows Z. A tie for representative or excerpt goes to the
   one that appears first.
 - In a streak or a steady stretch, a similarity counts as at most about 1e280 from the threshold.
   Members whose similarities add up to more than the largest float are tied for representative.
 - An empty sequence has no sections.
-- Options outside their ranges, and spans past the end of the frames, are the caller's bug, and panic.
+- Options outside their ranges, a `min_rest` of 0, and spans past the end of the frames are the
+  caller's bug, and panic.
