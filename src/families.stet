@@ -112,7 +112,7 @@ fn Search.shifted(
 }
 
 // A verse and the refrain after it make one streak. They're told apart only because one of them
-// also comes back alone, so such a part goes first, and the rest is left for a later family.
+// also comes back alone, so such a part goes first, and what remains is left for a later family.
 fn Search.narrowed(
   self,
   take proposal: Proposal,
@@ -146,7 +146,7 @@ fn Proposal.outside(self, other: Proposal) -> List<Span> {
 
 // Whether taking the part out of the whole leaves enough for another section.
 fn divides(part: Span, whole: Span, min_length: Int) -> Bool {
-  whole.contains(part) and whole.without(part).any(rest => rest.length() >= min_length)
+  whole.contains(part) and whole.without(part).any(left => left.length() >= min_length)
 }
 
 // It takes a quarter more occurrences, so that a recording that stops partway through one cycle
@@ -186,7 +186,7 @@ fn Search.is_explained(
   })
 }
 
-// A long part can carry an unrelated rest over the threshold, so the rest needs few flaws itself.
+// A long part can carry an unrelated remainder over the threshold, so that needs few flaws itself.
 fn Search.matches_outside(
   self,
   reading: Reading,
@@ -194,9 +194,9 @@ fn Search.matches_outside(
   compare: pure fn(Int, Int) -> F64 fails NotFinite,
 ) -> Bool {
   found = alignment.best(reading.core, reading.span, compare) else return false
-  rest = found.pairs.filter(pair => not part.has(pair.first))
-  flaws = rest.count(pair => not trail.is_match(compare(pair.first, pair.second), @options))
-  2 * flaws <= min(rest.size, @options.min_length - 1)
+  outside = found.pairs.filter(pair => not part.has(pair.first))
+  flaws = outside.count(pair => not trail.is_match(compare(pair.first, pair.second), @options))
+  2 * flaws <= min(outside.size, @options.min_length - 1)
 }
 
 // The first passage found may be an odd one, such as the slowest cycle. A more typical member can

@@ -111,7 +111,7 @@ fn Trial.take_returns(
 
   // Going backward keeps the numbers of the families that are still to be visited.
   for other in reverse @rivals(@family, taken) {
-    if @rests(other, taken).size < 2 { @layout.remove_family(other) }
+    if @remainders(other, taken).size < 2 { @layout.remove_family(other) }
   }
 
   @cut_out(@family, @core, found)
@@ -124,9 +124,9 @@ fn Trial.cut_out(edit self, family: Size, center: Span, found: [Span]) {
 
   taken = found + [center]
   for other in @rivals(family, taken) {
-    rests = @rests(other, taken)
-    kept = rest_of(@layout.centers[other], taken, @options) else rests[0]
-    @layout.set_family(other, kept, rests.filter(rest => rest != kept))
+    remainders = @remainders(other, taken)
+    kept = remainder_of(@layout.centers[other], taken, @options) else remainders[0]
+    @layout.set_family(other, kept, remainders.filter(remainder => remainder != kept))
     @cut.push_unique(other)
   }
 
@@ -139,15 +139,15 @@ fn Trial.rivals(self, family: Size, spans: [Span]) -> List<Size> {
   Set.of(touched.filter_map(piece => piece.family)).filter(other => other != family).keys().sorted()
 }
 
-fn Trial.rests(self, family: Size, taken: [Span]) -> List<Span> {
-  @layout.members(family).filter_map(member => rest_of(member, taken, @options))
+fn Trial.remainders(self, family: Size, taken: [Span]) -> List<Span> {
+  @layout.members(family).filter_map(member => remainder_of(member, taken, @options))
 }
 
 // The longest part of a member that isn't taken, if that's enough for a section.
-fn rest_of(member: Span, taken: [Span], options: Options) -> Span? {
+fn remainder_of(member: Span, taken: [Span], options: Options) -> Span? {
   member.without_all(taken)
-    .filter(rest => rest.length() >= options.min_length)
-    .max_by(rest => rest.length())
+    .filter(remainder => remainder.length() >= options.min_length)
+    .max_by(remainder => remainder.length())
 }
 
 // One of a family's members, with the margin that's before or after it.
@@ -188,7 +188,7 @@ fn Trial.grow(
     found = @regathered(family, center, [], regions, compare) else continue
     taken = found + [center]
     if @rivals(family, taken)
-        .all(other => @rests(other, taken).size == @layout.members(other).size) {
+        .all(other => @remainders(other, taken).size == @layout.members(other).size) {
       @cut_out(family, center, found)
     }
 

@@ -86,10 +86,10 @@ fn Family.repeated_frames(self) -> Int {
 
 // The label as letters. After Z come AA, AB and so on.
 pub fn Section.name(self) -> Text {
-  var name = "", rest = @label + 1
-  while rest > 0 {
-    name = "{Char(u8(Int('A') + (rest - 1) % 26))}{name}"
-    rest = (rest - 1) / 26
+  var name = "", number = @label + 1
+  while number > 0 {
+    name = "{Char(u8(Int('A') + (number - 1) % 26))}{name}"
+    number = (number - 1) / 26
   }
 
   name
