@@ -60,6 +60,32 @@ pub fn all_paths(first: Span, second: Span) -> List<List<Pair>> {
   paths
 }
 
+// Marks every window of `min_rest` idle frames, and then fills the short gaps between marks.
+pub fn rests_among(idle: [Bool], min_rest: Int, min_length: Int) -> List<Span> {
+  var is_marked = List.filled(idle.size, false)
+  for start in 0..=idle.size - min_rest {
+    if idle[start..start + min_rest].all(is_idle => is_idle) {
+      for at in start..start + min_rest { is_marked[at] = true }
+    }
+  }
+
+  is_resting = List.filled_by(idle.size, at => {
+    if is_marked[at] { return true }
+    before = is_marked[..at].find_last_where(each => each) else return false
+    after = is_marked[at..].find(true) else return false
+    between = at + after - before - 1
+    between < min_rest and between < min_length
+  })
+
+  var rests = List<Span>(), start = 0
+  for run in is_resting.chunks_by(each => each) {
+    if run[0] { rests.push(span(start, start + run.size)) }
+    start += run.size
+  }
+
+  rests
+}
+
 // Checks the rules that hold for any input.
 pub fn expect_rules<T: Any>(
   found: Structure,
