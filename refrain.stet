@@ -6,6 +6,7 @@ import ./src/alignment
 import ./src/copies
 import ./src/families
 import ./src/holds
+import ./src/layout { Layout }
 import ./src/options
 import ./src/scoring
 import ./src/slivers
@@ -78,8 +79,9 @@ fn analyze(
     structure.are_scored(result.sections, result.families, compare)
   }
 
-  steady = holds.find(size, options.threshold, compare)
-  var layout = families.find(size, steady, options, compare)
+  var layout = Layout.new(size)
+  steady = holds.find(layout.free_regions(1), options.threshold, compare)
+  families.find(edit layout, steady, options, compare)
   slivers.absorb(edit layout, options, compare)
   copies.gather(edit layout, steady, options, compare)
   structure.of(layout, steady, options, compare)

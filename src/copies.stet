@@ -19,7 +19,9 @@ pub fn gather(
   for span in layout.free_regions(options.min_length) {
     // An earlier piece may have made a family with this one.
     if layout.piece_at(span.start).family is not none { continue }
-    copies = layout.pieces.filter(piece => are_copies(span, piece.span, holds, options, compare))
+    copies = layout.pieces.filter(
+      piece => not piece.is_rest and are_copies(span, piece.span, holds, options, compare)
+    )
     for piece in copies.sorted_by(each => each.family is none) {
       // Where the order of two frames matters, a copy of a member may not be a repeat of the rest.
       members = members_with(piece, layout) + [span]

@@ -6,7 +6,11 @@ fn gathered(text: Text, members: [Span], score: pure fn(Int, Int) -> F64) -> Tex
   options = Options { threshold: 0.8, min_length: 4 }
   var layout = Layout.new(text.size)
   layout.add_family(members[0], members[1..])
-  steady = holds.find(text.size, options.threshold, (a, b) => score(min(a, b), max(a, b)))
+  steady = holds.find(
+    [Span { start: 0, end: text.size }],
+    options.threshold,
+    (a, b) => score(min(a, b), max(a, b)),
+  )
   gather(edit layout, steady, options, (a, b) => score(min(a, b), max(a, b)))
   layout.pieces
     .map(

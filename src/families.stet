@@ -23,15 +23,15 @@ data Proposal { center: Span, repeats: List<Span> }
 // Where a round's passages come from.
 type Source = streaks(Pace) | flaws
 
+// Cuts the families out of a new layout.
 pub fn find(
-  size: Size,
+  edit layout: Layout,
   holds: Holds,
   options: Options,
   compare: pure fn(Int, Int) -> F64 fails NotFinite,
-) -> Layout {
-  claim if succeeds { result.size == size }
+) {
+  claim layout.size == old layout.size
 
-  var layout = Layout.new(size)
   var search = Search { free: layout.free_regions(options.min_length), holds, options }
 
   // A strong streak can hide a weak one beside it, so what's left free is searched again.
@@ -67,7 +67,7 @@ pub fn find(
     } else {
       joins.join_all(edit layout, holds, options, compare)
       flaws.reach_past(edit layout, holds, options, compare)
-      return layout
+      return
     }
   }
 }

@@ -84,7 +84,7 @@ fn edges_of(layout: Layout, family: Size, side: Side) -> List<Edge> {
   for at, piece in layout.pieces {
     if piece.family != family { continue }
     next = layout.pieces.get(if side is :before { at - 1 } else { at + 1 })
-    region = if next is some(free) and free.family is none { free.span } else { piece.span }
+    region = if next is some(free) and free.is_free() { free.span } else { piece.span }
     edges.push(Edge(piece.span, side, region))
   }
 

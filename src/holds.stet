@@ -5,33 +5,45 @@ import ./span { Span }
 import ./table { NotFinite }
 import ./trail
 
-// For each frame, the hold that it's in. Where the sequence keeps changing, that's just the frame.
-pub type Holds { of_frame: List<Span> }
+// Rests have no holds, and take up no room here.
+pub type Holds { bouts: List<Bout> }
 
-// A hold goes on while each new frame meets the threshold against its frames so far, on average.
+// For each frame, the hold that it's in. Where the sequence keeps changing, that's just the frame.
+type Bout { span: Span, of_frame: List<Span> }
+
+// The bouts have to be in order.
 pub fn find(
-  size: Size,
+  bouts: [Span],
   threshold: F64,
   compare: pure fn(Int, Int) -> F64 fails NotFinite,
 ) -> Holds {
-  var of_frame = List<Span>(), start = 0
-  for next in 1..size {
+  Holds { bouts: bouts.map(span => Bout { span, of_frame: find_in(span, threshold, compare) }) }
+}
+
+// A hold goes on while each new frame meets the threshold against its frames so far, on average.
+fn find_in(
+  bout: Span,
+  threshold: F64,
+  compare: pure fn(Int, Int) -> F64 fails NotFinite,
+) -> List<Span> {
+  var of_frame = List<Span>(), start = bout.start
+  for next in bout.start + 1..bout.end {
     hold = Span { start, end: next }
     margin = margin_against(hold, next, threshold, compare)
     if margin >= 0.0 { continue }
 
     // Noise makes a lone frame fall a little short. An unrelated one, such as a tick, misses by
     // about as much as the others pass.
-    if next + 1 < size and margin_against(hold, next + 1, threshold, compare) > -2.0 * margin {
+    if next + 1 < bout.end and margin_against(hold, next + 1, threshold, compare) > -2.0 * margin {
       continue
     }
 
-    of_frame.grow_to(next, hold)
+    of_frame.grow_by(hold.length(), hold)
     start = next
   }
 
-  if start < size { of_frame.grow_to(size, Span { start, end: size }) }
-  Holds { of_frame }
+  of_frame.grow_to(bout.length(), Span { start, end: bout.end })
+  of_frame
 }
 
 fn margin_against(
@@ -45,9 +57,16 @@ fn margin_against(
   margin
 }
 
-pub fn Holds.size(self) -> Size { @of_frame.size }
+fn Holds.bout_with(self, frame: Int) -> read Bout {
+  @bouts[@bouts.partition_point(bout => bout.span.end <= frame)]
+}
 
-pub fn Holds.at(self, frame: Int) -> Span { @of_frame[frame] }
+pub fn Holds.bout_at(self, frame: Int) -> Span { @bout_with(frame).span }
+
+pub fn Holds.at(self, frame: Int) -> Span {
+  bout = @bout_with(frame)
+  bout.of_frame[frame - bout.span.start]
+}
 
 pub fn Holds.is_steady(self, span: Span) -> Bool { @at(span.start).contains(span) }
 
@@ -96,7 +115,11 @@ pub fn Holds.widened(self, span: Span) -> Span {
   Span { start: @at(span.start).start, end: @at(span.end - 1).end }
 }
 
-// The span with some frames on either side, as far as the sequence has them, and no hold cut.
+// The span with some frames on either side, as far as its bout has them, and no hold cut.
 pub fn Holds.around(self, span: Span, frames: Size) -> Span {
-  @widened(Span { start: max(span.start - frames, 0), end: min(span.end + frames, @size()) })
+  bout = @bout_at(span.start)
+  @widened(Span {
+    start: max(span.start - frames, bout.start),
+    end: min(span.end + frames, bout.end),
+  })
 }

@@ -1,6 +1,9 @@
-fn holds_of(levels: [F64]) -> List<Text> {
-  holds = find(levels.size, -1.0, (i, j) => -(levels[i] - levels[j]).abs())
-  var spans = holds.of_frame.map(span => "{span}")
+import ./layout { Layout }
+
+fn holds_of(levels: [F64], rests: [Span] = []) -> List<Text> {
+  bouts = Layout.new(levels.size, rests).free_regions(1)
+  holds = find(bouts, -1.0, (i, j) => -(levels[i] - levels[j]).abs())
+  var spans = holds.bouts.flat_map(bout => bout.of_frame.map(span => "{span}"))
   spans.dedup()
   spans
 }
@@ -16,14 +19,21 @@ test "a slow drift isn't one hold" {
   expect holds_of(List.filled_by(8, i => F64(i) / 2.0)) == ["0..4", "4..8"]
 }
 
+test "a hold ends at a rest, and doesn't look beyond it" {
+  rests = [Span { start: 3, end: 4 }]
+  expect holds_of([0.0, 0.0, 0.0, 0.0, 0.0, 0.0], rests) == ["0..3", "4..6"]
+  expect holds_of([0.0, 0.0, 1.1, 0.0, 0.0, 0.0], rests) == ["0..2", "2..3", "4..6"]
+}
+
 type Level = Int where 0 <= it <= 3
 
 fn expect_same_at_any_size(levels: [Level]) {
+  bouts = Layout.new(levels.size).free_regions(1)
   [small, plain, large] = [F64.smallest_normal(), 1.0, F64.max_value()].map(size => {
-    find(levels.size, 0.0, (i, j) => if (levels[i] - levels[j]).abs() <= 1 { size } else { -size })
+    find(bouts, 0.0, (i, j) => if (levels[i] - levels[j]).abs() <= 1 { size } else { -size })
   }) else panic("there are three")
 
-  expect small.of_frame == plain.of_frame and large.of_frame == plain.of_frame
+  expect small.bouts == plain.bouts and large.bouts == plain.bouts
 }
 
 test "the holds don't depend on how large the similarities are" (levels: List<Level>) {

@@ -53,9 +53,9 @@ fn join_to_next(
 }
 
 // There's a join if the same family comes next after each member, and nowhere else. Free frames may
-// lie between them.
+// lie between them, but a rest may not.
 fn join_of(layout: Layout, family: Size) -> Join? {
-  members = layout.pieces.filter(piece => piece.family is not none)
+  members = layout.pieces.filter(piece => not piece.is_free())
   var wholes = List<Span>(), followers = List<Size>()
   for at, member in members {
     if member.family != family { continue }

@@ -1,8 +1,10 @@
-// The sequence, divided into pieces. It starts as one free piece, from which families are cut.
+// The sequence, divided into pieces. It starts with a free piece for each bout, from which families
+// are cut. The rests between the bouts never change.
 import ./span { Span, joined }
 
-// A piece with no family is free.
-pub data Piece { span: Span, family: Size? = none }
+pub data Piece { span: Span, family: Size? = none, is_rest: Bool = false }
+
+pub fn Piece.is_free(self) -> Bool { @family is none and not @is_rest }
 
 pub type Layout {
   pub readonly size: Size,
@@ -19,28 +21,41 @@ spec fn tiles(pieces: [Piece], size: Int) -> Bool {
     and every i in 1..pieces.size { pieces[i - 1].span.end == pieces[i].span.start }
 }
 
-pub fn Layout.new(size: Size) -> Layout {
+// The rests have to be in order.
+pub fn Layout.new(size: Size, rests: [Span] = []) -> Layout {
+  require every rest in rests { rest.end <= size }
+  require every i in 1..rests.size { rests[i - 1].end <= rests[i].start }
+
   claim result.size == size
 
-  if size == 0 { return Layout { size, pieces: [] } }
-  Layout { size, pieces: [Piece { span: Span { start: 0, end: size } }] }
+  var pieces = List<Piece>(), start = 0
+  for rest in rests {
+    if start < rest.start { pieces.push(Piece { span: Span { start, end: rest.start } }) }
+    pieces.push(Piece { span: rest, is_rest: true })
+    start = rest.end
+  }
+
+  if start < size { pieces.push(Piece { span: Span { start, end: size } }) }
+  Layout { size, pieces }
 }
 
 pub fn Layout.piece_at(self, frame: Size) -> Piece {
   @pieces[@pieces.partition_point(piece => piece.span.end <= frame)]
 }
 
-pub fn Layout.members(self, family: Size?) -> List<Span> {
+pub fn Layout.members(self, family: Size) -> List<Span> {
   @pieces.filter(piece => piece.family == family).map(piece => piece.span)
 }
 
 pub fn Layout.free_regions(self, min_length: Int) -> List<Span> {
-  @members(none).filter(span => span.length() >= min_length)
+  @pieces
+    .filter(piece => piece.is_free() and piece.span.length() >= min_length)
+    .map(piece => piece.span)
 }
 
-// The runs of pieces that pass a test.
+// The runs of pieces that pass a test. A rest is never included.
 pub fn Layout.regions(self, is_included: fn(Piece) -> Bool) -> List<Span> {
-  joined(@pieces.filter(is_included).map(piece => piece.span))
+  joined(@pieces.filter(piece => not piece.is_rest and is_included(piece)).map(piece => piece.span))
 }
 
 // All of the family's frames have to be free.
@@ -78,7 +93,7 @@ fn Layout.release(edit self, family: Size) {
 
   for at in reverse 0..@pieces.size {
     if @pieces[at].family == family { @pieces[at].family = none }
-    if at + 1 < @pieces.size and @pieces[at].family is none and @pieces[at + 1].family is none {
+    if at + 1 < @pieces.size and @pieces[at].is_free() and @pieces[at + 1].is_free() {
       @dissolve(at + 1, @pieces[at + 1].span.end)
     }
   }
@@ -87,7 +102,7 @@ fn Layout.release(edit self, family: Size) {
 fn Layout.cut_out(edit self, span: Span, family: Size) {
   claim @size == old @size
 
-  at = @pieces.find_where(piece => piece.family is none and piece.span.contains(span))
+  at = @pieces.find_where(piece => piece.is_free() and piece.span.contains(span))
     else panic("a family is only made of free frames")
 
   whole = @pieces[at].span
@@ -101,11 +116,14 @@ fn Layout.cut_out(edit self, span: Span, family: Size) {
   }
 }
 
+// Whether there's a piece at this position that may take in frames, as a rest may not.
+pub fn Layout.can_grow(self, at: Int) -> Bool { 0 <= at < @pieces.size and not @pieces[at].is_rest }
+
 // Removes a free piece, and extends its neighbors to meet at the boundary.
 pub fn Layout.dissolve(edit self, at: Size, boundary: Size) {
   require at < @pieces.size, @pieces[at].span.start <= boundary <= @pieces[at].span.end
-  require at > 0 or boundary == @pieces[at].span.start
-  require at + 1 < @pieces.size or boundary == @pieces[at].span.end
+  require @can_grow(at - 1) or boundary == @pieces[at].span.start
+  require @can_grow(at + 1) or boundary == @pieces[at].span.end
 
   claim @size == old @size
 

@@ -4,7 +4,11 @@ fn repeats_of(text: Str, length: Size) -> List<Text> {
   found = find(
     Span { start: 0, end: length },
     [Span { start: 0, end: text.size }],
-    holds.find(text.size, options.threshold, (i, j) => F64(Int(text[i] == text[j]))),
+    holds.find(
+      [Span { start: 0, end: text.size }],
+      options.threshold,
+      (i, j) => F64(Int(text[i] == text[j])),
+    ),
     options,
     (i, j) => F64(Int(text[i] == text[j])),
   )

@@ -81,12 +81,13 @@ fn readings_of(
 ) -> List<Reading> {
   Match { part, span, .. } = rough
   (head, tail) = (part.start - passage.start, passage.end - part.end)
+  bout = holds.bout_at(span.start)
   var first = part.start, last = part.end
-  for i in 1..=min(head, span.start) {
+  for i in 1..=min(head, span.start - bout.start) {
     if trail.is_match(compare(part.start - i, span.start - i), options) { first = part.start - i }
   }
 
-  for i in 0..min(tail, holds.size() - span.end) {
+  for i in 0..min(tail, bout.end - span.end) {
     if trail.is_match(compare(part.end + i, span.end + i), options) { last = part.end + i + 1 }
   }
 

@@ -6,7 +6,7 @@ import ./options { Options }
 import ./table { NotFinite }
 
 pub fn is_sliver(piece: Piece, options: Options) -> Bool {
-  piece.family is none and piece.span.length() < options.min_length
+  piece.is_free() and piece.span.length() < options.min_length
 }
 
 // A sliver stays where taking it in would put a neighbor's family outside the options.
@@ -34,8 +34,8 @@ pub fn best_boundary(
   compare: pure fn(Int, Int) -> F64 fails NotFinite,
 ) -> Int? {
   sliver = layout.pieces[at].span
-  has_before = at > 0
-  has_after = at + 1 < layout.pieces.size
+  has_before = layout.can_grow(at - 1)
+  has_after = layout.can_grow(at + 1)
   var choices = List<(Int, F64)>()
   for (boundary, is_possible) in [(sliver.end, has_before), (sliver.start, has_after)] {
     if is_possible and worst_fit(layout, at, boundary, options, compare) is some(fit) {

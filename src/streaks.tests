@@ -1,7 +1,7 @@
 fn same_at(text: Str, i: Int, j: Int) -> F64 { F64(Int(text[i] == text[j])) }
 
 fn holds_in(text: Str, threshold: F64) -> Holds {
-  holds.find(text.size, threshold, (i, j) => same_at(text, i, j))
+  holds.find([Span { start: 0, end: text.size }], threshold, (i, j) => same_at(text, i, j))
 }
 
 fn sides(text: Str, threshold: F64 = 0.7) -> List<Text> {
