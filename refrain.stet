@@ -8,6 +8,7 @@ import ./src/families
 import ./src/holds
 import ./src/layout { Layout }
 import ./src/options
+import ./src/rests
 import ./src/scoring
 import ./src/slivers
 import ./src/span
@@ -60,11 +61,27 @@ pub fn find<T: Any>(frames: [T], options: Options, similarity: pure fn(T, T) -> 
     structure.excerpt_comes_back(result, options)
   }
 
-  analyze(frames.size, options, (row, column) => table.cell(frames, row, column, similarity))
+  find_with_rests(frames, options, similarity, _ => false, min_rest: 1)
+}
+
+// The same, but a run of at least `min_rest` idle frames is a rest. Each rest is a section that
+// belongs to no family, and `similarity` is never asked about its frames.
+pub fn find_with_rests<T: Any>(
+  frames: [T],
+  options: Options,
+  similarity: pure fn(T, T) -> F64,
+  is_idle: pure fn(T) -> Bool,
+  min_rest: Size,
+) -> Structure fails NotFinite {
+  require min_rest >= 1
+
+  found = rests.find(frames.size, min_rest, options.min_length, at => is_idle(frames[at]))
+  analyze(frames.size, found, options, (row, column) => table.cell(frames, row, column, similarity))
 }
 
 fn analyze(
   size: Size,
+  resting: [Span],
   options: Options,
   compare: pure fn(Int, Int) -> F64 fails NotFinite,
 ) -> Structure {
@@ -79,7 +96,7 @@ fn analyze(
     structure.are_scored(result.sections, result.families, compare)
   }
 
-  var layout = Layout.new(size)
+  var layout = Layout.new(size, resting)
   steady = holds.find(layout.free_regions(1), options.threshold, compare)
   families.find(edit layout, steady, options, compare)
   slivers.absorb(edit layout, options, compare)

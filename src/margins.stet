@@ -279,9 +279,9 @@ fn Trial.splits_a_hold(self) -> Bool {
 // Whether a steady member's hold goes on into a neighbor that's steady too, or that's free and so
 // may be cut down until it is.
 fn Trial.takes_part_of_hold(self, member: Piece, neighbor: Piece) -> Bool {
+  if member.family is none { return false }
   hold = @holds.at(member.span.start)
-  member.family is not none
-    and hold.contains(member.span)
+  hold.contains(member.span)
     and hold.overlaps(neighbor.span)
     and (neighbor.family is none or hold.contains(neighbor.span))
 }

@@ -8,14 +8,19 @@ import ./scoring
 import ./span { Span }
 import ./table { NotFinite }
 
+// No family has this label. A new field would break callers' patterns on a Section.
+const rest_label = 1 << 56
+
 pub data Section {
   span: Span,
-  // The position of its family in Structure.families.
+  // The position of its family in Structure.families. A rest has none, so test `is_rest` first.
   label: Size,
   // Each pair has a frame of the family's representative first, and one of this section second.
-  // It's none for the representative itself.
+  // It's none for the representative itself, and for a rest.
   alignment: Alignment?,
 }
+
+pub fn Section.is_rest(self) -> Bool { @label == rest_label }
 
 // The sections that share a label. A section that never comes back is a family with no repeats.
 pub data Family { representative: Span, repeats: List<Span> }
@@ -28,7 +33,7 @@ pub data Structure {
   steady_labels: List<Size> = [],
 }
 
-// The sections' labels, as in "A B A C B".
+// The sections' labels, as in "A B A C B" or "A A - A A".
 pub fn Structure.form(self) -> Text { @sections.map(section => section.name()).join(" ") }
 
 // The passage that best represents the whole, which is the representative whose repeats cover the
@@ -84,8 +89,9 @@ fn Family.repeated_frames(self) -> Int {
   @repeats.sum(span => span.length())
 }
 
-// The label as letters. After Z come AA, AB and so on.
+// The label as letters, or a dash for a rest. After Z come AA, AB and so on.
 pub fn Section.name(self) -> Text {
+  if @is_rest() { return "-" }
   var name = "", number = @label + 1
   while number > 0 {
     name = "{Char(u8(Int('A') + (number - 1) % 26))}{name}"
@@ -131,6 +137,11 @@ pub fn of(
     invariant is_labeled_in_order(sections)
 
     (span, representative) = (piece.span, representatives[at])
+    if piece.is_rest {
+      sections.push(Section { span, label: rest_label, alignment: none })
+      continue
+    }
+
     label = labels.get_or_insert(representative, families.size)
     if label == families.size { families.push(Family { representative, repeats: [] }) }
     if span == families[label].representative {

@@ -86,17 +86,26 @@ pub fn rests_among(idle: [Bool], min_rest: Int, min_length: Int) -> List<Span> {
   rests
 }
 
-// Checks the rules that hold for any input.
+// Checks the rules that hold for any input. `rests` has those that the answer should show.
 pub fn expect_rules<T: Any>(
   found: Structure,
   frames: [T],
   options: Options,
   similarity: pure fn(T, T) -> F64,
+  rests: [Span] = [],
 ) {
+  expect found.sections.filter(section => section.is_rest()).map(section => section.span) == rests
+
   var next_frame = 0, next_label = 0
   for section in found.sections {
-    expect section.span.start == next_frame and section.label <= next_label
+    expect section.span.start == next_frame
     next_frame = section.span.end
+    if section.is_rest() {
+      expect section.alignment is none and section.name() == "-"
+      continue
+    }
+
+    expect section.label <= next_label
     next_label = max(next_label, section.label + 1)
 
     representative = found.families[section.label].representative
@@ -115,8 +124,10 @@ pub fn expect_rules<T: Any>(
 
   expect next_frame == frames.size and next_label == found.families.size
 
-  // Neighboring passages that never come back are one section.
-  is_lone = found.sections.map(section => found.families[section.label].repeats.is_empty())
+  // Neighboring passages that never come back are one section, unless a rest parts them.
+  is_lone = found.sections.map(
+    section => not section.is_rest() and found.families[section.label].repeats.is_empty()
+  )
   for at in 1..is_lone.size { expect not (is_lone[at - 1] and is_lone[at]) }
 
   for label, family in found.families {
