@@ -68,9 +68,12 @@ fn visit_block(
 ) {
   var by_start = Map<(Int, Int), Streak>()
   var cells = List.filled(columns.length(), empty_cell)
+
+  // Nearer to the main diagonal, a frame would only be matching its own passage. That can't happen
+  // between two regions, however short a rest parts them.
+  nearest = if rows == columns { options.min_length } else { 0 }
   for row in rows.start..rows.end {
-    // Nearer to the main diagonal, a frame would only be matching its own passage.
-    first = max(columns.start, max(row + options.min_length, holds.at(row).end))
+    first = max(columns.start, max(row + nearest, holds.at(row).end))
     if first >= columns.end { break }
 
     var left = empty_cell
