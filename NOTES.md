@@ -1,7 +1,12 @@
 # Notes
 
 ## Open questions
-None.
+- **Does the piece of a cycle that a recording starts with count toward dividing the cycles?** A part
+  that occurs a quarter more often than the whole divides it, so with four cycles or fewer, that
+  piece would spoil the later sets. Here it doesn't count, if the cycles follow each other directly
+  and there's work after a rest. So `fghij abcdefghij abcdefghij ... abcdefghij abcdefghij` is
+  A B B - B B. A song that's refrain, verse, refrain, verse, refrain, and then after a rest two more
+  of each, can't be told from that.
 
 ## Rules that must always hold
 1. Every frame is in exactly one section, and the sections are in order. Each rest is one section,
@@ -62,7 +67,8 @@ None.
 - Cycles that follow each other directly are cut at the point where their repetition is first seen.
   That may be before a flaw, if it makes room for one more cycle. Cycles shorter than `min_length`
   are grouped. They're cut to start where a rest ends instead, if that makes room for more whole
-  cycles.
+  cycles. One that lacks a few frames at an end of its bout isn't whole, even if it meets the
+  threshold. A tie goes to the cut at which the repetition is seen first.
 - Cycles share a label whatever rests lie between them, and a set is cut into its cycles.
 - A click or strong noise may end a steady stretch, so `aaaaaaaaXaaaaaaaa` is A A. Under a negated
   distance and a threshold of -1, 300 frames of normal noise come apart 1 time in 100 at a deviation

@@ -1,5 +1,7 @@
 // Reconciles the streaks into families. The best supported passage goes first, and takes all of its
 // repeats, so later ones only compete for the frames that are left.
+part sets
+
 import ./alignment
 import ./centers
 import ./flaws
@@ -11,7 +13,7 @@ import ./options { Options }
 import ./repeats
 import ./returns { Reading }
 import ./span { Span, common }
-import ./streaks { Pace }
+import ./streaks { Pace, Passages }
 import ./table { NotFinite }
 import ./trail
 
@@ -19,6 +21,8 @@ import ./trail
 type Search { free: List<Span>, holds: read Holds, options: Options }
 
 data Proposal { center: Span, repeats: List<Span> }
+
+fn Proposal.members(self) -> List<Span> { (@repeats + [@center]).sorted_by(span => span.start) }
 
 // Where a round's passages come from.
 type Source = streaks(Pace) | flaws
@@ -38,11 +42,12 @@ pub fn find(
   var source = Source.streaks(:varied)
   loop {
     count = layout.centers.size
-    passages = match source {
+    found = match source {
       :streaks(pace) => streaks.passages(search.free, pace, holds, options, compare)
-      :flaws => flaws.hidden_passages(search.free, holds, options, compare)
+      :flaws => Passages { all: flaws.hidden_passages(search.free, holds, options, compare) }
     }
 
+    passages = found.all
     var tried = Set<Span>()
     for passage in passages {
       while search.seeds_in(passage).first_where(each => not tried.has(each)) is some(seed) {
@@ -50,7 +55,12 @@ pub fn find(
         first = search.shifted(search.propose(seed, compare), passages, compare)
         whole = search.recentered(first, compare)
         if whole.repeats.is_empty() { continue }
-        proposal = search.narrowed(whole, passages, compare)
+        proposal = if holds.has_rest_before_work() {
+          search.cut_by_rests(whole, found, compare)
+        } else {
+          search.narrowed(whole, passages, compare)
+        }
+
         layout.add_family(proposal.center, proposal.repeats)
         search.free = layout.free_regions(options.min_length)
       }
@@ -140,7 +150,7 @@ fn Search.narrowed(
 
 // The repeats that aren't in any of another proposal's members.
 fn Proposal.outside(self, other: Proposal) -> List<Span> {
-  members = other.repeats + [other.center]
+  members = other.members()
   @repeats.filter(span => not members.any(member => member.has(span.middle())))
 }
 
@@ -172,7 +182,7 @@ fn Search.is_explained(
   whole: Proposal,
   compare: pure fn(Int, Int) -> F64 fails NotFinite,
 ) -> Bool {
-  members = whole.repeats + [whole.center]
+  members = whole.members()
   extras = part.outside(whole)
   if is_quarter_more(part.repeats.size + 1 - extras.size, whole) { return false }
   extras.all(extra => {

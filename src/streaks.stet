@@ -16,15 +16,18 @@ pub type Pace = varied | even
 // after this many rows.
 const rows_per_batch = 64
 
-// Returns the passages that the streaks show to be repeated, with the best supported first.
+// The passages that are repeated, with the best supported first. `periods` has those of them that
+// are played several times in a row.
+pub data Passages { all: List<Span>, periods: List<Span> = [] }
+
 pub fn passages(
   regions: [Span],
   pace: Pace,
   holds: Holds,
   options: Options,
   compare: pure fn(Int, Int) -> F64 fails NotFinite,
-) -> List<Span> {
-  var support = Map<Span, F64>()
+) -> Passages {
+  var support = Map<Span, F64>(), periods = Set<Span>()
   visit_all(regions, pace, holds, options, compare, streak => {
     // If the two sides overlap, the passage is one period, from either end.
     (earlier, later) = (streak.earlier, streak.later)
@@ -33,12 +36,15 @@ pub fn passages(
     for passage in [first, last] {
       edit best = support.get_or_insert(passage, streak.score)
       best = max(best, streak.score)
+      if earlier.end >= later.start { periods.add(passage) }
     }
   })
 
-  support.entry_list()
+  all = support.entry_list()
     .sorted_by(entry => (-entry.value, entry.key.start, -entry.key.end))
     .map(entry => entry.key)
+
+  Passages { periods: all.filter(passage => periods.has(passage)), all }
 }
 
 // Visits the streaks whose sides each lie in one of the regions, which have to be in order.

@@ -42,7 +42,8 @@ test "a passage that's repeated in a row is cut to one period" {
     options,
     (i, j) => same_at(text, i, j),
   )
-  expect found.map(span => "{span}") == ["0..5", "10..15"]
+  expect found.all.map(span => "{span}") == ["0..5", "10..15"]
+  expect found.periods == found.all
 }
 
 test "a streak that spans two batches is visited once, whole" {

@@ -1,6 +1,7 @@
 // Sets of cycles, with rests between them.
 import random
 import refrain { Options }
+import ./model { span }
 import ./recordings { analyzed, expect_form, usual }
 
 const cycle = "abcdefghij"
@@ -27,4 +28,51 @@ test "each set is cut into its cycles, whichever exercises they're of" (seed: u3
   }
 
   expect_form(sets.join(" {".".repeat(rng.between(3, 20))} "), forms.join(" - "))
+}
+
+test "cycles are cut to start where a rest ends" {
+  recording = "fghij {cycles(3)} ..... {cycles(3)} ....."
+  expect_form(recording, "A B B B - B B B -")
+  expect analyzed(recording).excerpt() == span(5, 15)
+}
+
+test "a recording that starts in mid-cycle doesn't spoil the later sets, however short" {
+  (piece, first, second) = (cycle[each(3..=8)..], each(2..=4), each(1..=4))
+  expect_form(
+    "{piece} {cycles(first)} ... {cycles(second)}",
+    "A {labels("B", first)} - {labels("B", second)}",
+  )
+}
+
+test "nor does one whose first set is a single cycle" {
+  expect_form("fghij {cycle} ... {cycles(2)} ... {cycles(2)}", "A B - B B - B B")
+}
+
+test "a cycle that only meets the threshold isn't whole" {
+  options = Options { ..usual, threshold: 0.7 }
+  expect_form("j{cycles(3)} ... {cycles(3)}", "A A A - A A A", options)
+  expect_form("ij {cycles(3)} ... {cycles(3)} abcdef", "A B B B - B B B C")
+}
+
+test "a wrong note just after a rest doesn't shift the cuts" {
+  first = each("?bcdefghij", "a?cdefghij", "ab?defghij")
+  expect_form("... {first} {cycles(2)}", "- A A A", Options { ..usual, threshold: 0.9 })
+}
+
+test "cycles aren't cut to start at a rest if that makes no room for more" {
+  expect_form("... WXYZ {cycles(3)} ... 01234 {cycles(2)}", "- A B B B - C B B")
+  expect_form("... XY {cycles(3)} ...", "- A B B B -", Options { ..usual, threshold: 1.0 })
+}
+
+test "a cycle that's interrupted by a rest is two pieces, whichever side has more cycles" {
+  (first, second, at) = (each(1, 2, 8), each(4, 8), each(4..=6))
+  expect_form(
+    "{cycles(first)} {cycle[..at]} ... {cycle[at..]} {cycles(second)}",
+    "{labels("A", first)} B - C {labels("A", second)}",
+  )
+}
+
+test "a part that often comes back alone still divides the cycles" {
+  both = "abcde fghij abcde fghij"
+  expect_form("fghij {both} ... {both} ... fghij", "A B A B A - B A B A - A")
 }
