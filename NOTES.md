@@ -68,7 +68,7 @@
   That may be before a flaw, if it makes room for one more cycle. Cycles shorter than `min_length`
   are grouped. They're cut to start where a rest ends instead, if that makes room for more whole
   cycles. One that lacks a few frames at an end of its bout isn't whole, even if it meets the
-  threshold. A tie goes to the cut at which the repetition is seen first.
+  threshold, unless it only lacks idle frames at its end. A tie goes to the cut at which the repetition is seen first.
 - Cycles share a label whatever rests lie between them, and a set is cut into its cycles.
 - A click or strong noise may end a steady stretch, so `aaaaaaaaXaaaaaaaa` is A A. Under a negated
   distance and a threshold of -1, 300 frames of normal noise come apart 1 time in 100 at a deviation

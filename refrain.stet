@@ -75,14 +75,20 @@ pub fn find_with_rests<T: Any>(
 ) -> Structure fails NotFinite {
   require min_rest >= 1
 
-  found = rests.find(frames.size, min_rest, options.min_length, at => is_idle(frames[at]))
-  analyze(frames.size, found, options, (row, column) => table.cell(frames, row, column, similarity))
+  analyze(
+    frames.size,
+    options,
+    min_rest,
+    at => is_idle(frames[at]),
+    (row, column) => table.cell(frames, row, column, similarity),
+  )
 }
 
 fn analyze(
   size: Size,
-  resting: [Span],
   options: Options,
+  min_rest: Size,
+  is_idle: pure fn(Int) -> Bool,
   compare: pure fn(Int, Int) -> F64 fails NotFinite,
 ) -> Structure {
   claim if succeeds { structure.covers(result.sections, size) }
@@ -96,9 +102,10 @@ fn analyze(
     structure.are_scored(result.sections, result.families, compare)
   }
 
-  var layout = Layout.new(size, resting)
-  steady = holds.find(layout.free_regions(1), options.threshold, compare)
-  families.find(edit layout, steady, options, compare)
+  var layout = Layout.new(size, rests.find(size, min_rest, options.min_length, is_idle))
+  bouts = layout.free_regions(1)
+  steady = holds.find(bouts, options.threshold, compare)
+  families.find(edit layout, steady, rests.dips(bouts, is_idle), options, compare)
   slivers.absorb(edit layout, options, compare)
   copies.gather(edit layout, steady, options, compare)
   structure.of(layout, steady, options, compare)

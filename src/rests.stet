@@ -27,3 +27,15 @@ pub fn find(
 
   rests
 }
+
+// The idle frames that are in the bouts.
+pub fn dips(bouts: [Span], is_idle: pure fn(Int) -> Bool) -> Set<Int> {
+  var found = Set<Int>()
+  for bout in bouts {
+    for frame in bout.start..bout.end {
+      if is_idle(frame) { found.add(frame) }
+    }
+  }
+
+  found
+}

@@ -118,8 +118,14 @@ fn Search.whole_cycles(
   proposal: Proposal,
   compare: pure fn(Int, Int) -> F64 fails NotFinite,
 ) -> List<Span> {
-  center = proposal.center
-  proposal.members().filter(cycle => {
+  center = @without_pause(proposal.center)
+  cycles = if center == proposal.center {
+    proposal.members()
+  } else {
+    @propose(center, compare).members()
+  }
+
+  cycles.filter(cycle => {
     if cycle == center { return true }
     bout = @holds.bout_at(cycle.start)
     if cycle.start == bout.start and @depth_of(cycle.start, center.start, 1, compare) > 0 {
@@ -132,6 +138,13 @@ fn Search.whole_cycles(
     lacking = @depth_of(cycle.end - 1, center.end - 1, -1, compare)
     lacking == 0 or trail.is_match(compare(center.start, center.end - lacking), @options)
   })
+}
+
+// A set's last cycle is whole without the pause that ends the others, which is part of the rest.
+fn Search.without_pause(self, cycle: Span) -> Span {
+  var end = cycle.end
+  while end - cycle.start > @options.min_length and @dips.has(end - 1) { end -= 1 }
+  Span { start: cycle.start, end }
 }
 
 // How many steps in from one end of the center a frame first matches. It's 0 for a flaw too, which

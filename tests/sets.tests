@@ -76,3 +76,12 @@ test "a part that often comes back alone still divides the cycles" {
   both = "abcde fghij abcde fghij"
   expect_form("fghij {both} ... {both} ... fghij", "A B A B A - B A B A - A")
 }
+
+// Each cycle but the last has a pause after it, which is too short to be a rest.
+fn with_pauses(count: Size) -> Text { List.filled(count, "abcdefgh").join("..") }
+
+test "a set's last cycle is whole, though the pause after it is part of the rest" {
+  (piece, count) = (each("defgh..", "efgh..", "fgh..", "gh.."), each(3..=5))
+  expect analyzed("{piece}{with_pauses(count)}...{with_pauses(count)}...").form()
+    == "A {labels("B", count)} - {labels("B", count)} -"
+}
