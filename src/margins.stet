@@ -60,7 +60,11 @@ fn best_trial(
 
   regions = layout.regions(piece => piece.family is not some(other) or other > family)
   var cores = List<Span>(), places = List<Span>()
-  for found in returns.find(kept, regions, holds, options, compare) {
+  var leads = returns.find(kept, regions, holds, options, compare)
+
+  // A trim for the piece of a cycle that a recording starts with could rule out one for later sets.
+  if holds.has_rest_before_work() { leads.sort_by(each => each.region.start == 0) }
+  for found in leads {
     readings = found.readings.filter(each => returns.is_core(each.core, passage, holds, options))
     places.extend(readings.map(each => each.span))
 

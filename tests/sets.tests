@@ -85,3 +85,8 @@ test "a set's last cycle is whole, though the pause after it is part of the rest
   expect analyzed("{piece}{with_pauses(count)}...{with_pauses(count)}...").form()
     == "A {labels("B", count)} - {labels("B", count)} -"
 }
+
+test "the piece that a recording starts with doesn't cost each set its last cycle" {
+  found = analyzed("cdefgh..{with_pauses(3)}...{with_pauses(3)}...")
+  expect found.form() == "A B B B - B B B -"
+}
