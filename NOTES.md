@@ -81,6 +81,7 @@
   in any repeat, a few frames may be flaws, and they count toward the length.
 - A silence may make up its length with the notes beside it. So at a threshold of 0.8,
   `aaaabcdeaaaaaaa` is A B A, with `aaaab` as the first A, though 7 is more than 1.5 times 4.
+- A trim only moves the cuts in sets that gain no cycle by it if rule 3 needs that.
 - A family isn't trimmed if that would split a steady stretch.
 - Frames are only known by their similarity, so an exact copy is a section of the same length whose
   every frame meets the threshold against its counterpart.

@@ -2,6 +2,7 @@
 // too short to be a section. A return that lacks them isn't a repeat of the whole. So the family is
 // trimmed to the core that does come back, if its neighbors can take the margins.
 import ./alignment
+import ./centers
 import ./holds { Holds }
 import ./layout { Layout, Piece }
 import ./options { Options }
@@ -91,6 +92,7 @@ fn best_trial(
     if not trial.cut.all(other => trial.is_intact(other, compare)) { continue }
     trial.share_between_cycles(compare)
     strays = trial.absorb_slivers(layout, compare) else continue
+    trial.restore_other_sets(layout, compare)
     if trial.splits_a_hold() { continue }
     if strays == 0 { return trial }
     if first is none { first = trial }
@@ -268,6 +270,27 @@ fn Trial.absorb_slivers(
   }
 
   strays
+}
+
+// Sharing the margins moves every cut. The sets that gained no cycle are cut as they were, if some
+// member can then still stand for the family.
+fn Trial.restore_other_sets(
+  edit self,
+  before: Layout,
+  compare: pure fn(Int, Int) -> F64 fails NotFinite,
+) {
+  claim @layout.size == old @layout.size
+
+  (earlier, trimmed) = (before.members(@family), @layout.members(@family))
+  var members = List<Span>()
+  for set in trimmed.chunks_by(member => @holds.bout_at(member.start)) {
+    was = earlier.filter(member => @holds.bout_at(set[0].start).contains(member))
+    members.extend(if was.size == set.size and joined(was) == joined(set) { was } else { set })
+  }
+
+  if members == trimmed { return }
+  center = centers.first_of(members, @options, compare) else return
+  @layout.set_family(@family, center, members.filter(member => member != center))
 }
 
 // The search gives a steady member all of its hold that's free, so a hold is never two sections. A

@@ -90,3 +90,12 @@ test "the piece that a recording starts with doesn't cost each set its last cycl
   found = analyzed("cdefgh..{with_pauses(3)}...{with_pauses(3)}...")
   expect found.form() == "A B B B - B B B -"
 }
+
+test "a first piece that's nearly whole is a cycle, and moves the cuts in as few sets as it can" {
+  first = "cdefghija bcdefghija bcdefghija bcdefghij"
+  expect_form("{first} ... {cycles(3)}", "A A A A - A A A")
+  expect_form("{first} ... abcdefghija bcdefghija bcdefghij", "A A A A - A A A", Options {
+    ..usual,
+    threshold: 0.9,
+  })
+}
