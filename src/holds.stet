@@ -63,6 +63,8 @@ fn Holds.bout_with(self, frame: Int) -> read Bout {
 
 pub fn Holds.bout_at(self, frame: Int) -> Span { @bout_with(frame).span }
 
+pub fn Holds.bout_count(self) -> Size { @bouts.size }
+
 pub fn Holds.has_rest_before_work(self) -> Bool { (@bouts.last()?.span.start else 0) > 0 }
 
 pub fn Holds.at(self, frame: Int) -> Span {

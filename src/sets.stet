@@ -23,6 +23,7 @@ fn Search.cycles_in(
   found: Passages,
   compare: pure fn(Int, Int) -> F64 fails NotFinite,
 ) -> Proposal? {
+  if @holds.bout_count() < 2 { return none }
   members = whole.members()
   period = try found.periods.first_where(each => {
     each.length() + @options.min_length <= whole.center.length()
@@ -51,9 +52,12 @@ fn Search.started_at_rest(
     opening = @opening(region, given, proposal.center, compare)
     if not @is_same_cycle(opening, proposal.center, two, compare) { continue }
     other = @propose(opening, compare)
+    if @two_in_a_row(other.members()) is none { continue }
     cycles = @whole_cycles(other, compare)
-    if cycles.size > most.size
-        or (cycles.size == most.size and @is_seen_earlier(cycles, most, compare)) {
+
+    // Within one bout, the streak has already shown where the repetition is first seen.
+    is_tied = cycles.size == most.size and not region.contains(best.center)
+    if cycles.size > most.size or (is_tied and @is_seen_earlier(cycles, most, compare)) {
       (best, most) = (other, cycles)
     }
   }
@@ -90,7 +94,8 @@ fn Search.opening(
   if cycles.first_where(each => region.contains(each)) is some(first)
       and first.start - start < first.length() {
     head = Span { start, end: first.start }
-    again = repeats.find(head, [first], @holds, @options, compare).last()
+    again = repeats.find(head, [first], @holds, @options, compare)
+      .last_where(each => first.end - each.end < @options.min_length)
     return Span { start, end: again?.start else (first.end - head.length()) }
   }
 

@@ -99,3 +99,14 @@ test "a first piece that's nearly whole is a cycle, and moves the cuts in as few
     threshold: 0.9,
   })
 }
+
+test "a rest at the start doesn't change how a song is cut" {
+  (song, form) = each(
+    ("lppodptrmjj theb lppodptrmjj dpbfjhnfi lppodptrmjj dpbfjhnfi dpbfjhnfi", "A B A C A C C"),
+    ("baaioplghsbsrmhafcj ioilkca baa ioilkca", "A B C B"),
+    ("ffbaa fbaca bbaadef", "A A B"),
+  )
+
+  expect_form(song, form)
+  expect_form("... {song}", "- {form}")
+}
