@@ -96,3 +96,56 @@ test "a form is recovered where the threshold is near the largest float" {
   options = Options { threshold: 0.75e308, min_length: 16 }
   expect refrain.find(frames, options, (a, b) => dot(a, b) * 1e308).form().replace(" ", "") == form
 }
+
+// A silence has no direction, so its cosine is NaN.
+fn cosine(a: [F64], b: [F64]) -> F64 { dot(a, b) / (dot(a, a) * dot(b, b)).sqrt() }
+
+// Plays sets of one cycle, with a silence of 5 to 120 frames after each. The recording may start
+// in the cycle before the first. Expects each cycle to be a section, and all to have one label.
+fn expect_counted(counts: [Int], starts_midway: Bool, edit rng: random.Rng) {
+  keys = List.filled_by(rng.between(5, 8), _ => random_direction(edit rng))
+  var frames = List<List<F64>>(), middles = List<Int>()
+  if starts_midway {
+    cycle = perform(keys, edit rng)
+    frames.extend(cycle[rng.between(1, cycle.size - 1)..])
+  }
+
+  for count in counts {
+    for _ in 0..count {
+      cycle = perform(keys, edit rng)
+      middles.push(frames.size + cycle.size / 2)
+      frames.append(cycle)
+    }
+
+    frames.grow_by(rng.between(5, 120), List.filled(dimensions, 0.0))
+  }
+
+  found = refrain.find_with_rests(
+    frames,
+    Options { threshold: 0.75, min_length: 2 * keys.size },
+    (a, b) => cosine(a, b),
+    frame => frame.all(x => x == 0.0),
+    min_rest: 5,
+  )
+
+  heard = middles.filter_map(middle => found.sections.first_where(each => each.span.has(middle)))
+  expect heard.all(section => section.label == heard[0].label)
+  expect Set.of(heard.map(section => section.span)).size == middles.size
+
+  // After the first set, there's nothing but cycles and rests.
+  later = found.sections.filter(section => section.span.start >= heard[counts[0] - 1].span.end)
+  expect later.size == counts[1..].sum() + counts.size
+}
+
+test "20 like cycles are counted, whatever the pauses between them" {
+  set_time_limit(120s)
+  var rng = random.new(each(0..100))
+  expect_counted(List.filled(20, 1), false, edit rng)
+}
+
+test "the cycles of each set are counted, though the recording starts in mid-cycle" {
+  set_time_limit(120s)
+  var rng = random.new(each(0..60))
+  counts = List.filled_by(3, _ => rng.between(2, 6))
+  expect_counted(counts, true, edit rng)
+}

@@ -91,3 +91,17 @@ test "with no run of idle frames that's long enough, the answer is that of find"
   (text, options) = (draw_recording(edit rng), draw_any_options(edit rng))
   expect analyzed(text, options, text.size + 1) == refrain.find(text.bytes, options, same)
 }
+
+// The rules alone would let the package find nothing. A steady section may be a piece of a hold.
+test "no section is labeled as new if another has the same frames" (seed: u32) {
+  set_time_limit(120s)
+  var rng = random.new(seed)
+  (text, options) = (draw_recording(edit rng), draw_any_options(edit rng))
+  found = analyzed(text, options, rng.between(1, 3))
+  work = found.sections.filter(each => not each.is_rest()).map(each => each.span)
+  for family in found.families.filter(each => each.repeats.is_empty()) {
+    own = text[family.representative.start..family.representative.end]
+    if own.size < options.min_length or own.bytes.all(frame => frame == own[0]) { continue }
+    expect work.count(other => text[other.start..other.end] == own) == 1
+  }
+}
