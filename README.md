@@ -49,7 +49,7 @@ chords, raise `min_length` too.
 
 | In a `Structure` | What it holds |
 |-|-|
-| `form()` | The labels as text. Each section that never comes back has a letter of its own |
+| `form()` | The labels as text. Each section that never comes back has a letter of its own, and a rest is `-` |
 | `sections` | In order, each with its `span` of frames, its `label`, and its `alignment` to the label's representative, which is none for the representative itself |
 | `families[label]` | The `representative`, which is the member that's closest to the others, and its `repeats` |
 | `steady_labels` | The families that are steady, as a silence is. The representative has one steady stretch of at least `min_length` frames, and fewer than `min_length` other frames |
@@ -58,6 +58,65 @@ chords, raise `min_length` too.
 An alignment lists the `pairs` of frames that correspond. Its `similarity` is the mean, over the
 frames of both passages, of each frame's similarity to its partners. To line up two repeats with each
 other, or any two passages, call `align(frames, first, second, similarity)`.
+
+### Rests, and counting cycles
+
+Machines idle between cycles, and people rest between sets. If you can tell which frames are idle,
+call `find_with_rests(frames, options, similarity, is_idle, min_rest)`. This is demo/sets.stet:
+
+```stet
+import local/refrain { Options }
+
+fn same_letter(a: u8, b: u8) -> F64 {
+  if a == b { 1.0 } else { 0.0 }
+}
+
+fn main() {
+  // Dots are idle. The recording starts in mid-cycle.
+  text = "fghij" + "abcdefghij".repeat(3) + "....." + "abcdefghij".repeat(4) + "........"
+  options = Options { threshold: 0.8, min_length: 4 }
+  session = refrain.find_with_rests(text.bytes, options, same_letter, a => a == '.', min_rest: 3)
+  Console.print(session.form())  // A B B B - B B B B -
+
+  // The excerpt is the typical cycle.
+  cycle = session.excerpt() else return
+  for set in session.sections.split_where(section => section.is_rest()) {
+    count = set.count(section => session.families[section.label].representative == cycle)
+    if count > 0 { Console.print("{count} cycles") }  // 3 cycles, and then 4 cycles
+  }
+}
+```
+
+A run of at least `min_rest` idle frames is a rest. **Set `min_rest` longer than any pause within a
+cycle,** since a cycle that's interrupted by a rest is two pieces. It has to be at least 1. Shorter
+runs are ordinary frames, so the similarity is asked about them, and has to be finite. Two rests are
+one, with the frames between them, if those are fewer than both `min_rest` and `min_length`.
+
+Each rest is one section, whose `is_rest()` is true. It has no alignment and no family, so test that
+before you look up `families[section.label]`, which would panic. The similarity is never asked about
+a rest's frames, and how long a rest lasts changes nothing but the frame numbers after it. Those are
+always positions in the recording that you passed.
+
+No other section reaches into a rest or across one. Fewer than `min_length` frames between a repeat
+and a rest join the repeat if it then still meets the threshold and `max_stretch`, and are otherwise
+a section of their own.
+
+Cycles that follow each other directly are cut to start where a rest ends, if that makes room for
+more whole cycles. So a recording that starts in mid-cycle doesn't spoil the later sets. There are
+limits:
+- Some set of that cycle has to begin just where a rest ends, and some set needs two whole cycles in
+  a row. In a tie, the cycles are cut where their repetition is first seen. That can happen if there
+  are only two sets, and the recording both starts and stops in mid-cycle.
+- A piece that lacks fewer than `min_length` frames may count as a cycle, as a chorus without its
+  lead-in does. The cuts in its set then move by a few frames, and so do those in the other sets if
+  they couldn't otherwise share its label.
+- A part that occurs a quarter more often than the whole cycle still divides it. That can happen if
+  many cycles are interrupted, or there are only a few and the recording stops in mid-cycle. The piece
+  that a recording starts with isn't counted.
+- A pause between cycles that's too short for a rest is ordinary frames. It's a section or a part of
+  one, and a set's last cycle may be labeled apart for lacking it. So keep `min_rest` under those.
+- The cut is found from the first cycle after a rest. If that's the only such set, and it has wrong
+  notes and an uneven pace, the cut is missed about 1 time in 40.
 
 ### A flaw near either end
 
@@ -94,6 +153,8 @@ it. A chorus that never comes without its lead-in keeps it. There are two limits
 
 ## How it works
 
+Any rests are set aside first, and the search keeps to the bouts of work between them.
+
 It looks for diagonal streaks in the table that compares every frame with every other, letting them
 bend where the pace changes. The passage with the strongest streak then takes all of its repeats as
 a family, unless a part of it also comes back alone, which goes first. That goes on among the frames
@@ -109,7 +170,7 @@ Time grows with the square of the length. With a cheap similarity function, 5,00
 second or two at most. 20,000 take 1 to 4 seconds if they're like a song, and 10 to 25 if much of
 the table matches. A song of 100,000 took about 35 seconds and 20 MB, and one passage of 30,000
 played twice took 29 MB. The table isn't stored, so some pairs of frames are compared more than
-once.
+once. Frames in a rest don't count toward that length, and only cost a call of `is_idle`.
 
 ## What's proved
 
