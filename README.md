@@ -170,7 +170,8 @@ Time grows with the square of the length. With a cheap similarity function, 5,00
 second or two at most. 20,000 take 1 to 4 seconds if they're like a song, and 10 to 25 if much of
 the table matches. A song of 100,000 took about 35 seconds and 20 MB, and one passage of 30,000
 played twice took 29 MB. The table isn't stored, so some pairs of frames are compared more than
-once. Frames in a rest don't count toward that length, and only cost a call of `is_idle`.
+once. Frames in a rest don't count toward that length, and each only costs a call of `is_idle`
+and a byte.
 
 ## What's proved
 

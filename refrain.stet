@@ -75,23 +75,17 @@ pub fn find_with_rests<T: Any>(
 ) -> Structure fails NotFinite {
   require min_rest >= 1
 
-  analyze(
-    frames.size,
-    options,
-    min_rest,
-    at => is_idle(frames[at]),
-    (row, column) => table.cell(frames, row, column, similarity),
-  )
+  idle = frames.map(is_idle)
+  analyze(idle, min_rest, options, (row, column) => table.cell(frames, row, column, similarity))
 }
 
 fn analyze(
-  size: Size,
-  options: Options,
+  idle: [Bool],
   min_rest: Size,
-  is_idle: pure fn(Int) -> Bool,
+  options: Options,
   compare: pure fn(Int, Int) -> F64 fails NotFinite,
 ) -> Structure {
-  claim if succeeds { structure.covers(result.sections, size) }
+  claim if succeeds { structure.covers(result.sections, idle.size) }
   claim if succeeds {
     every section in result.sections { structure.belongs(section, result.families, options) }
   }
@@ -102,10 +96,9 @@ fn analyze(
     structure.are_scored(result.sections, result.families, compare)
   }
 
-  var layout = Layout.new(size, rests.find(size, min_rest, options.min_length, is_idle))
-  bouts = layout.free_regions(1)
-  steady = holds.find(bouts, options.threshold, compare)
-  families.find(edit layout, steady, rests.dips(bouts, is_idle), options, compare)
+  var layout = Layout.new(idle.size, rests.find(idle, min_rest, options.min_length))
+  steady = holds.find(layout.free_regions(1), options.threshold, compare)
+  families.find(edit layout, steady, idle, options, compare)
   slivers.absorb(edit layout, options, compare)
   copies.gather(edit layout, steady, options, compare)
   structure.of(layout, steady, options, compare)

@@ -17,8 +17,8 @@ import ./streaks { Pace, Passages }
 import ./table { NotFinite }
 import ./trail
 
-// What one family is chosen from. `dips` has the idle frames that aren't in a rest.
-type Search { free: List<Span>, holds: read Holds, dips: read Set<Int>, options: Options }
+// What one family is chosen from. `idle` says of each frame whether it's idle.
+type Search { free: List<Span>, holds: read Holds, idle: [Bool], options: Options }
 
 data Proposal { center: Span, repeats: List<Span> }
 
@@ -31,13 +31,13 @@ type Source = streaks(Pace) | flaws
 pub fn find(
   edit layout: Layout,
   holds: Holds,
-  dips: Set<Int>,
+  idle: [Bool],
   options: Options,
   compare: pure fn(Int, Int) -> F64 fails NotFinite,
 ) {
   claim layout.size == old layout.size
 
-  var search = Search { free: layout.free_regions(options.min_length), holds, dips, options }
+  var search = Search { free: layout.free_regions(options.min_length), holds, idle, options }
 
   // A strong streak can hide a weak one beside it, so what's left free is searched again.
   var source = Source.streaks(:varied)

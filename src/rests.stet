@@ -3,17 +3,12 @@
 import ./span { Span }
 
 // Returns the rests in order. A bump that's too short to be a rest or a section doesn't end one.
-pub fn find(
-  size: Size,
-  min_rest: Size,
-  min_length: Size,
-  is_idle: pure fn(Int) -> Bool,
-) -> List<Span> {
+pub fn find(idle: [Bool], min_rest: Size, min_length: Size) -> List<Span> {
   require min_rest >= 1, min_length >= 1
 
   var rests = List<Span>(), start = 0
-  for frame in 0..size {
-    if not is_idle(frame) {
+  for frame, is_idle in idle {
+    if not is_idle {
       start = frame + 1
     } else if frame + 1 - start >= min_rest {
       run = Span { start, end: frame + 1 }
@@ -26,16 +21,4 @@ pub fn find(
   }
 
   rests
-}
-
-// The idle frames that are in the bouts.
-pub fn dips(bouts: [Span], is_idle: pure fn(Int) -> Bool) -> Set<Int> {
-  var found = Set<Int>()
-  for bout in bouts {
-    for frame in bout.start..bout.end {
-      if is_idle(frame) { found.add(frame) }
-    }
-  }
-
-  found
 }

@@ -3,7 +3,7 @@ import ../tests/model
 // Dots are idle. Each frame of a rest is shown as a dash.
 fn marked(text: Str, min_rest: Size, min_length: Size) -> Text {
   var frames = copy text.bytes
-  for rest in find(text.size, min_rest, min_length, at => text[at] == '.') {
+  for rest in find(text.bytes.map(frame => frame == '.'), min_rest, min_length) {
     for at in rest.start..rest.end { frames[at] = '-' }
   }
 
@@ -33,6 +33,5 @@ test "the rests are those of a plain model" (
 ) {
   first = each(0, 1)
   idle = List.filled_by(runs.size, at => List.filled(runs[at], at % 2 == first)).join([])
-  expect find(idle.size, min_rest, min_length, at => idle[at])
-    == model.rests_among(idle, min_rest, min_length)
+  expect find(idle, min_rest, min_length) == model.rests_among(idle, min_rest, min_length)
 }

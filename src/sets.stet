@@ -148,7 +148,7 @@ fn Search.whole_cycles(
 // A set's last cycle is whole without the pause that ends the others, which is part of the rest.
 fn Search.without_pause(self, cycle: Span) -> Span {
   var end = cycle.end
-  while end - cycle.start > @options.min_length and @dips.has(end - 1) { end -= 1 }
+  while end - cycle.start > @options.min_length and @idle[end - 1] { end -= 1 }
   Span { start: cycle.start, end }
 }
 

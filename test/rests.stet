@@ -27,11 +27,11 @@ fn recording(sets: Size, cycles: Size, rest: Size) -> List<Int> {
 }
 
 fn main() -> u8 {
-  // Each has about 12,000 frames of work, or 10 million of rest.
-  for (sets, cycles, rest) in [(2, 120, 5), (24, 10, 100), (120, 2, 5), (4, 3, 2_500_000)] {
+  // Each has about 12,000 frames of work, or 8 million of rest.
+  for (sets, cycles, rest) in [(2, 120, 5), (24, 10, 100), (120, 2, 5), (4, 3, 2_000_000)] {
     frames = recording(sets, cycles, rest)
 
-    // As in memory.stet. That's about a byte for each frame of the long rests.
+    // As in memory.stet. That leaves room for a byte for each frame of the long rests.
     limits = tasks.Limits { memory: 12 << 20 }
     form = tasks.isolated(limits: limits, () => analyzed(frames).form())
     if form != "A{"{" B".repeat(cycles)} -".repeat(sets)}" {
