@@ -115,8 +115,8 @@ limits:
   that a recording starts with isn't counted.
 - A pause between cycles that's too short for a rest is ordinary frames. It's a section or a part of
   one, and a set's last cycle may be labeled apart for lacking it. So keep `min_rest` under those.
-- The cut is found from the first cycle after a rest. If that's the only such set, and it has wrong
-  notes and an uneven pace, the cut is missed about 1 time in 40.
+- The cut is worked out from the first cycle after a rest, so noise there can hide it. Of 200 drawn
+  recordings of two or three short sets, with wrong notes and an uneven pace, 5 were miscounted.
 
 ### A flaw near either end
 
@@ -178,8 +178,11 @@ and a byte.
 The proofs are checked for frames of Int, with any options and any similarity function. They're about
 calls that return an answer, and don't say that a call ends, or that it doesn't panic or fail.
 
-For `find`:
-- The sections cover the frames exactly, in order, with no gap, overlap or empty section.
+For `find` and `find_with_rests`:
+- The sections, rests included, cover the frames exactly, in order, with no gap, overlap or empty
+  section.
+- A rest has no alignment, is in no family, uses up no label and isn't the excerpt. `find` returns
+  no rests.
 - A family lists exactly the sections with its label, and its representative is one of them. Labels
   go by first appearance.
 - The excerpt is a section, and another that lies apart from it has the same label. It's chosen among
@@ -196,18 +199,23 @@ For every alignment, from `find` or `align`:
   of both passages. That's the mean as floats work it out, and its rounding error isn't bounded, except
   that it always lies between the lowest score and the highest.
 
-**Checked on every call:** each section either is its label's representative, or is within
-`max_stretch` of it and has an alignment to it whose similarity meets the threshold. It's proved that
-`find` returns nothing else. A bug in the search would panic instead. Options and spans that are out
-of range panic too.
+**Checked on every call:** each section but a rest either is its label's representative, or is within
+`max_stretch` of it and has an alignment to it whose similarity meets the threshold. The sections that
+are rests are just the rests that were found, so no frame of one is in another section. It's proved
+that those are exactly the rests described above, and that a call returns nothing else. A bug in the
+search would panic instead. Options, spans and a `min_rest` that are out of range panic too.
 
-No proof says that any repeat is found, and one section for the whole sequence would satisfy them all.
+No proof says that any repeat is found, and one section for each bout of work would satisfy them all.
 
 **Only tested:**
 - No other alignment scores higher. The tests compare it with every possible path between short
   passages, and scale longer ones up to the largest floats.
 - A representative is the most typical of its family, a repeated section has at least `min_length`
-  frames, and neighbors that never come back are one section.
+  frames, and neighbors that never come back are one section unless a rest parts them.
+- How long a rest lasts changes nothing but frame numbers, the similarity is never asked about a
+  frame of a rest, and 8 million such frames fit in 12 MB.
+- Sets are cut into their cycles, which start where a rest ends. The tests count 20 noisy cycles with
+  pauses of 5 to 120 frames in 100 recordings, and the sets of 60 that start in mid-cycle.
 - The repeats are found. The tests recover every form of up to seven sections and four labels whose
   parts can be told apart, forms under noise and changes of pace, and sequences of 12,000 frames.
 - A verse stays one section if its flaws are short, and at least `min_length` frames from its ends
@@ -215,8 +223,8 @@ No proof says that any repeat is found, and one section for the whole sequence w
 - A verse is whole if the run beyond its flaw is twice as long. The tests draw wrong notes,
   changes of pace and verses in a row, and added or missing notes near an end.
 - A silence isn't the excerpt if something else comes back, even with some noise or after a fade.
-- No section is labeled as new if another is an exact copy, unless one is a piece of a steady stretch
-  or they're shorter than `min_length`.
+- No section is labeled as new if another is an exact copy, unless one is a rest or a piece of a
+  steady stretch, or they're shorter than `min_length`.
 - At a threshold of 1, no exact repeat is left among the sections that never come back, at any
   `max_stretch`. A piece of a steady stretch doesn't count.
 - The scale of the similarity doesn't matter, and memory doesn't grow as the table does.

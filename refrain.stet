@@ -28,6 +28,71 @@ pub type Structure = structure.Structure
 // `similarity` is higher for frames that are more alike, and is always given the earlier one first.
 pub fn find<T: Any>(frames: [T], options: Options, similarity: pure fn(T, T) -> F64) -> Structure
     fails NotFinite {
+  claim if succeeds {
+    every section in result.sections { not section.is_rest() }
+  }
+
+  claim if succeeds { structure.covers(result.sections, frames.size) }
+  claim if succeeds {
+    every section in result.sections { structure.belongs(section, result.families, options) }
+  }
+
+  claim if succeeds { structure.lists_members(result.families, result.sections) }
+  claim if succeeds { structure.is_labeled_in_order(result.sections) }
+  claim if succeeds {
+    every section in result.sections {
+      if section.alignment is some(found) {
+        scoring.is_true_mean(
+          found,
+          result.families[section.label].representative,
+          section.span,
+          frames,
+          similarity,
+        )
+      }
+    }
+  }
+
+  claim if succeeds and result.excerpt() returns some(excerpt) {
+    structure.comes_back(excerpt, result)
+  }
+
+  find_with_rests(frames, options, similarity, _ => false, min_rest: 1)
+}
+
+// The same, but a run of at least `min_rest` idle frames is a rest. Each rest is a section that
+// belongs to no family, and `similarity` is never asked about its frames.
+pub fn find_with_rests<T: Any>(
+  frames: [T],
+  options: Options,
+  similarity: pure fn(T, T) -> F64,
+  is_idle: pure fn(T) -> Bool,
+  min_rest: Size,
+) -> Structure fails NotFinite {
+  require min_rest >= 1
+
+  claim if succeeds {
+    rests.are_rests(
+      structure.rests_among(result.sections),
+      frames.map(is_idle),
+      min_rest,
+      options.min_length,
+    )
+  }
+
+  claim if succeeds {
+    every section in result.sections {
+      if section.is_rest() { is_idle(frames[section.span.start]) }
+    }
+  } by {
+    rests.each_starts_idle(
+      structure.rests_among(result.sections),
+      frames.map(is_idle),
+      min_rest,
+      options.min_length,
+    )
+  }
+
   claim if succeeds { structure.covers(result.sections, frames.size) }
   claim if succeeds {
     every section in result.sections { structure.belongs(section, result.families, options) }
@@ -61,20 +126,6 @@ pub fn find<T: Any>(frames: [T], options: Options, similarity: pure fn(T, T) -> 
     structure.excerpt_comes_back(result, options)
   }
 
-  find_with_rests(frames, options, similarity, _ => false, min_rest: 1)
-}
-
-// The same, but a run of at least `min_rest` idle frames is a rest. Each rest is a section that
-// belongs to no family, and `similarity` is never asked about its frames.
-pub fn find_with_rests<T: Any>(
-  frames: [T],
-  options: Options,
-  similarity: pure fn(T, T) -> F64,
-  is_idle: pure fn(T) -> Bool,
-  min_rest: Size,
-) -> Structure fails NotFinite {
-  require min_rest >= 1
-
   idle = frames.map(is_idle)
   analyze(idle, min_rest, options, (row, column) => table.cell(frames, row, column, similarity))
 }
@@ -85,6 +136,10 @@ fn analyze(
   options: Options,
   compare: pure fn(Int, Int) -> F64 fails NotFinite,
 ) -> Structure {
+  claim if succeeds {
+    rests.are_rests(structure.rests_among(result.sections), idle, min_rest, options.min_length)
+  }
+
   claim if succeeds { structure.covers(result.sections, idle.size) }
   claim if succeeds {
     every section in result.sections { structure.belongs(section, result.families, options) }
@@ -96,12 +151,15 @@ fn analyze(
     structure.are_scored(result.sections, result.families, compare)
   }
 
-  var layout = Layout.new(idle.size, rests.find(idle, min_rest, options.min_length))
+  resting = rests.find(idle, min_rest, options.min_length)
+  var layout = Layout.new(idle.size, resting)
   steady = holds.find(layout.free_regions(1), options.threshold, compare)
   families.find(edit layout, steady, idle, options, compare)
   slivers.absorb(edit layout, options, compare)
   copies.gather(edit layout, steady, options, compare)
-  structure.of(layout, steady, options, compare)
+  found = structure.of(layout, steady, options, compare)
+  if structure.rests_among(found.sections) != resting { panic("the search leaves the rests alone") }
+  found
 }
 
 // Lines up any two passages as well as they can be, however alike they are. There's no alignment if

@@ -3,6 +3,7 @@
 import ./span { Span, joined }
 
 pub data Piece { span: Span, family: Size? = none, is_rest: Bool = false }
+  where family is none or not is_rest
 
 pub fn Piece.is_free(self) -> Bool { @family is none and not @is_rest }
 

@@ -101,6 +101,14 @@ pub fn Section.name(self) -> Text {
   name
 }
 
+pub fn rests_among(sections: [Section]) -> List<Span> {
+  claim every section in sections {
+    if section.is_rest() { result.has(section.span) }
+  }
+
+  sections.filter(section => section.is_rest()).map(section => section.span)
+}
+
 pub fn of(
   layout: Layout,
   holds: Holds,
@@ -124,7 +132,15 @@ pub fn of(
       label < families.size and families[label].representative == span
     }
 
-    invariant every i in 0..at { labels.get(representatives[i]) == sections[i].label }
+    invariant families.size <= at
+    invariant every i in 0..at {
+      if layout.pieces[i].is_rest {
+        sections[i].label == rest_label and sections[i].alignment is none
+      } else {
+        labels.get(representatives[i]) == sections[i].label
+      }
+    }
+
     invariant every label in 0..families.size {
       any i in 0..at { sections[i].label == label }
     }
@@ -133,7 +149,8 @@ pub fn of(
       family.repeats == others(sections, label, family.representative)
     }
 
-    invariant every section in sections { section.label < families.size }
+    invariant every section in sections { section.is_rest() or section.label < families.size }
+    invariant every section in sections { belongs(section, families, options) }
     invariant is_labeled_in_order(sections)
 
     (span, representative) = (piece.span, representatives[at])
@@ -142,6 +159,8 @@ pub fn of(
       continue
     }
 
+    prove every section in sections { section.label != families.size }
+    prove others(sections, families.size, representative).is_empty()
     label = labels.get_or_insert(representative, families.size)
     if label == families.size { families.push(Family { representative, repeats: [] }) }
     if span == families[label].representative {
@@ -183,15 +202,17 @@ fn steady_labels(
   labels
 }
 
-// Returns each piece's representative. A free piece is its own.
+// Returns each piece's representative. A free piece or a rest is its own.
 fn representatives_of(
   layout: Layout,
   options: Options,
   compare: pure fn(Int, Int) -> F64 fails NotFinite,
 ) -> List<Span> {
   claim if succeeds {
-    result.size == layout.pieces.size and every span in result {
-      any at, piece in layout.pieces { piece.span == span and result[at] == span }
+    result.size == layout.pieces.size and every i, span in result {
+      layout.pieces[i].is_rest or any at, piece in layout.pieces {
+        piece.span == span and not piece.is_rest and result[at] == span
+      }
     }
   }
 
@@ -222,8 +243,13 @@ pub spec fn covers(sections: [Section], size: Int) -> Bool {
     and every i in 1..sections.size { sections[i - 1].span.end == sections[i].span.start }
 }
 
-// The section is its label's representative, or lies apart from it and is a repeat of it.
+// The section is its label's representative, or lies apart from it and is a repeat of it. Or it's a
+// rest, which has no family and no alignment.
 pub spec fn belongs(section: Section, families: [Family], options: Options) -> Bool {
+  if section.is_rest() {
+    return section.label >= families.size and section.alignment is none
+  }
+
   if section.label >= families.size { return false }
   (span, representative) = (section.span, families[section.label].representative)
   found = section.alignment else return span == representative
@@ -268,14 +294,17 @@ spec fn others(sections: [Section], label: Int, representative: Span) -> [Span] 
 // A label is only used once the one before it has been.
 pub spec fn is_labeled_in_order(sections: [Section]) -> Bool {
   every at, section in sections {
-    section.label == 0 or any i in 0..at { sections[i].label == section.label - 1 }
+    section.is_rest()
+      or section.label == 0
+      or any i in 0..at { sections[i].label == section.label - 1 }
   }
 }
 
-// The passage is a section, and one that shares none of its frames has the same label.
+// The passage is a section other than a rest, and one that shares none of its frames has the same
+// label.
 pub spec fn comes_back(passage: Span, found: Structure) -> Bool {
   any section in found.sections {
-    section.span == passage and any other in found.sections {
+    section.span == passage and not section.is_rest() and any other in found.sections {
       other.label == section.label
         and (other.span.end <= passage.start or passage.end <= other.span.start)
     }
