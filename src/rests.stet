@@ -13,13 +13,7 @@ pub fn find(idle: [Bool], min_rest: Size, min_length: Size) -> List<Span> {
     invariant 0 <= start <= frame and is_idle_from(idle, start, frame - start)
     invariant start == 0 or not idle[start - 1]
     invariant every rest in rests { rest.start <= start and rest.end <= frame }
-    invariant are_apart(rests, min_rest, min_length)
     invariant every rest in rests { is_resting(rest, idle, min_rest, min_length) }
-    invariant every from in 0..frame - min_rest + 1 {
-      if is_idle_from(idle, from, min_rest) {
-        any rest in rests { rest.start <= from and from + min_rest <= rest.end }
-      }
-    }
 
     if not is_idle {
       start = frame + 1

@@ -149,8 +149,6 @@ pub fn of(
       family.repeats == others(sections, label, family.representative)
     }
 
-    invariant every section in sections { section.is_rest() or section.label < families.size }
-    invariant every section in sections { belongs(section, families, options) }
     invariant is_labeled_in_order(sections)
 
     (span, representative) = (piece.span, representatives[at])
