@@ -68,7 +68,8 @@
   That may be before a flaw, if it makes room for one more cycle. Cycles shorter than `min_length`
   are grouped. They're cut to start where a rest ends instead, if that makes room for more whole
   cycles. One that lacks a few frames at an end of its bout isn't whole, even if it meets the
-  threshold, unless it only lacks idle frames at its end. A tie goes to the cut at which the repetition is seen first.
+  threshold, unless it only lacks idle frames at its end. A tie goes to the cut at which the
+  repetition is seen first.
 - Cycles share a label whatever rests lie between them, and a set is cut into its cycles.
 - A click or strong noise may end a steady stretch, so `aaaaaaaaXaaaaaaaa` is A A. Under a negated
   distance and a threshold of -1, 300 frames of normal noise come apart 1 time in 100 at a deviation
@@ -81,7 +82,7 @@
   in any repeat, a few frames may be flaws, and they count toward the length.
 - A silence may make up its length with the notes beside it. So at a threshold of 0.8,
   `aaaabcdeaaaaaaa` is A B A, with `aaaab` as the first A, though 7 is more than 1.5 times 4.
-- A trim only moves the cuts in sets that gain no cycle by it if rule 3 needs that.
+- Where a trim gains one set a cycle, the other sets keep their cuts if rule 3 allows it.
 - A family isn't trimmed if that would split a steady stretch.
 - Frames are only known by their similarity, so an exact copy is a section of the same length whose
   every frame meets the threshold against its counterpart.

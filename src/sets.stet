@@ -103,7 +103,8 @@ fn Search.opening(
   Span { start, end: min(start + center.length(), region.end) }
 }
 
-// Two cycles in a row have all of one that's cut at any other point.
+// Two cycles in a row have all of one that's cut at any other point. As a seed, it's long enough to
+// be a section, and isn't a piece of a hold.
 fn Search.is_same_cycle(
   self,
   opening: Span,
@@ -111,7 +112,7 @@ fn Search.is_same_cycle(
   two: Span,
   compare: pure fn(Int, Int) -> F64 fails NotFinite,
 ) -> Bool {
-  opening.length() >= @options.min_length
+  @seeds_in(opening) == [opening]
     and @options.allows_pace(opening, center)
     and (opening.overlaps(two)
       or not repeats.find(opening, [two], @holds, @options, compare).is_empty())

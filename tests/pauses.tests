@@ -105,3 +105,31 @@ test "no section is labeled as new if another has the same frames" (seed: u32) {
     expect work.count(other => text[other.start..other.end] == own) == 1
   }
 }
+
+fn expect_holds_unsplit(text: Str, options: Options, min_rest: Size) {
+  sections = analyzed(text, options, min_rest).sections
+  for at in 1..sections.size {
+    both = text[sections[at - 1].span.start..sections[at].span.end]
+    expect both.bytes.any(frame => frame != both[0])
+  }
+}
+
+test "a held note after a rest isn't cut to look like a cycle" {
+  expect_holds_unsplit(
+    "aaaaaXaaaaa...aaaaaaaaaaaaaaaa",
+    Options { threshold: 1.0, min_length: 4 },
+    3,
+  )
+}
+
+test "a held note is never more than one section" (seed: u32) {
+  set_time_limit(120s)
+  var rng = random.new(seed), text = ""
+  length = rng.between(3, 8)
+  for _ in 0..rng.between(3, 14) {
+    held = "a".repeat(if rng.chance(0.7) { length } else { rng.between(1, 30) })
+    text.add(held + ["X", "Y", "XY", "...", "...", "bcdef", "bbbbb"][rng.below(7)])
+  }
+
+  expect_holds_unsplit(text, draw_any_options(edit rng), 3)
+}
