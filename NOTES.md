@@ -1,6 +1,11 @@
 # Notes
 
 ## Open questions
+- **May `find` change its answer where it breaks rule 9?** It sometimes cuts a held note in two, to
+  make room for one more cycle. At a threshold of 0.9 and a `min_length` of 4, that happens to the
+  first nine frames of `aaaaaaaaaXaaaaaXaaaaaXaaaaaXaaaaaaa---aaaaaXYaaaaabbbbb`. It's mended for
+  recordings that have work after a rest. The others are left, since their answers have to stay as
+  they were. To mend those too, drop the test for rests in `Search.shifted`.
 - **Does the piece of a cycle that a recording starts with count toward dividing the cycles?** A part
   that occurs a quarter more often than the whole divides it, so with four cycles or fewer, that
   piece would spoil the later sets. Here it doesn't count, if the cycles follow each other directly

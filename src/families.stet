@@ -114,6 +114,10 @@ fn Search.shifted(
   region = @free.first_where(each => each.contains(center)) else panic("a center's frames are free")
   earlier =
     flaws.earlier_cycle(center, next, region, @holds, @options, compare) else return proposal
+
+  // A piece of a hold isn't a cycle. Without rests that's let through, since the answers have to
+  // stay as they were. NOTES.md asks about it.
+  if @holds.has_rest_before_work() and @seeds_in(earlier) != [earlier] { return proposal }
   other = @propose(earlier, compare)
   if other.repeats.size > proposal.repeats.size and @narrowed(other, passages, compare) == other {
     other
