@@ -1,17 +1,12 @@
 # Notes
 
 ## Open questions
-- **May `find` change its answer where it breaks rule 9?** It sometimes cuts a held note in two, to
-  make room for one more cycle. At a threshold of 0.9 and a `min_length` of 4, that happens to the
-  first nine frames of `aaaaaaaaaXaaaaaXaaaaaXaaaaaXaaaaaaa---aaaaaXYaaaaabbbbb`. It's mended for
-  recordings that have work after a rest. The others are left, since their answers have to stay as
-  they were. To mend those too, drop the test for rests in `Search.shifted`.
-- **Does the piece of a cycle that a recording starts with count toward dividing the cycles?** A part
-  that occurs a quarter more often than the whole divides it, so with four cycles or fewer, that
-  piece would spoil the later sets. Here it doesn't count, if the cycles follow each other directly
-  and there's work after a rest. So `fghij abcdefghij abcdefghij ... abcdefghij abcdefghij` is
-  A B B - B B. A song that's refrain, verse, refrain, verse, refrain, and then after a rest two more
-  of each, can't be told from that.
+- **What should a choice do if another member isn't a repeat of the chosen section?** Two members can
+  each be close to the representative, and too far from each other. At a threshold of 0.8,
+  `abcdefghij abcd?fghij abcde!g!ij` is A A A, but the last two only score 0.7 together. The ticket
+  would line them up anyway, which breaks rule 3, or rule 8 where it's their lengths that differ. So
+  such a choice is refused, and the refusal names that member. The other way to keep the rules would
+  be to give that member a new label.
 
 ## Rules that must always hold
 1. Every frame is in exactly one section, and the sections are in order. Each rest is one section,
@@ -41,6 +36,14 @@
 14. A rest has no letter and no alignment, is no repeat of anything, and is never the excerpt.
 15. How long a rest lasts changes nothing else. Adding idle frames to the end of one only moves the
     frame numbers after it, which are always positions in the recording as it was passed.
+16. The piece of a cycle that a recording starts with doesn't count toward dividing the cycles, if
+    they follow each other directly and there's work after a rest. So
+    `fghij abcdefghij abcdefghij ... abcdefghij abcdefghij` is A B B - B B. A song that's refrain,
+    verse, refrain, verse, refrain, and then after a rest two more of each, is cut the same way.
+17. Choosing a representative moves no cut, changes no label and no other family, and leaves the
+    answer that was passed as it was.
+18. Every alignment in an answer, with its similarity, is true of the representative that its family
+    has in that answer.
 
 ## Other rules
 - The similarity function gets the earlier frame first, and is never asked about a frame and itself.
@@ -88,7 +91,8 @@
 - A silence may make up its length with the notes beside it. So at a threshold of 0.8,
   `aaaabcdeaaaaaaa` is A B A, with `aaaab` as the first A, though 7 is more than 1.5 times 4.
 - Where a trim gains one set a cycle, the other sets keep their cuts if rule 3 allows it.
-- A family isn't trimmed if that would split a steady stretch.
+- A family isn't trimmed if that would split a steady stretch, and one isn't split to make room for
+  another cycle.
 - Frames are only known by their similarity, so an exact copy is a section of the same length whose
   every frame meets the threshold against its counterpart.
 - Neighboring passages that never come back are one section, unless a rest parts them.
@@ -96,8 +100,11 @@
   stay a section of their own if that would take a family outside the threshold or `max_stretch`.
 - Labels go by first appearance, and AA follows Z. A tie for representative or excerpt goes to the
   one that appears first.
+- A family is steady or not by the representative that it has now, so a choice can change that.
+- A choice is refused if its frame is negative. If several members aren't repeats of the chosen
+  section, the refusal names the first.
 - In a streak or a steady stretch, a similarity counts as at most about 1e280 from the threshold.
   Members whose similarities add up to more than the largest float are tied for representative.
 - An empty sequence has no sections.
-- Options outside their ranges, a `min_rest` of 0, and spans past the end of the frames are the
-  caller's bug, and panic.
+- Options outside their ranges, a `min_rest` of 0, spans past the end of the frames, and a choice
+  with more or fewer frames than its answer covers are the caller's bug, and panic.
