@@ -245,8 +245,7 @@ No proof says that any repeat is found, and one section for each bout of work wo
   have no fault at 0.9.
 
 - A steady stretch is never two sections, and neither it nor a slow drift is a repeat of itself. A
-  click or strong noise can end one, and its pieces may then be repeats. NOTES.md has the limit. It also
-  has a rare fault, where a held note is cut in a recording with no work after a rest.
+  click or strong noise can end one, and its pieces may then be repeats. NOTES.md has the limit.
 - Your function always gets the earlier frame first, and never a frame and itself.
 - Any answer of your function that isn't finite is reported, and no finite one causes a panic. The
   tests spoil each pair of frames in turn. A pair that's never compared can't be reported.

@@ -115,9 +115,8 @@ fn Search.shifted(
   earlier =
     flaws.earlier_cycle(center, next, region, @holds, @options, compare) else return proposal
 
-  // A piece of a hold isn't a cycle. Without rests that's let through, since the answers have to
-  // stay as they were. NOTES.md asks about it.
-  if @holds.has_rest_before_work() and @seeds_in(earlier) != [earlier] { return proposal }
+  // A piece of a hold isn't a cycle.
+  if @seeds_in(earlier) != [earlier] { return proposal }
   other = @propose(earlier, compare)
   if other.repeats.size > proposal.repeats.size and @narrowed(other, passages, compare) == other {
     other

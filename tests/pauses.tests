@@ -122,21 +122,25 @@ test "a held note after a rest isn't cut to look like a cycle" {
   )
 }
 
-test "nor is one cut to make room for another cycle" {
-  text = "...aaaaaaaaaXaaaaaXaaaaaXaaaaaXaaaaaaa---aaaaaXYaaaaabbbbb"
-  expect_holds_unsplit(text, Options { threshold: 0.9, min_length: 4 }, 3)
+test "nor is one cut to make room for another cycle, with or without rests" {
+  text = "aaaaaaaaaXaaaaaXaaaaaXaaaaaXaaaaaaa---aaaaaXYaaaaabbbbb"
+  expect_holds_unsplit(
+    each("", "...") + text + each("", "..."),
+    Options { threshold: 0.9, min_length: 4 },
+    3,
+  )
 }
 
-// With no work after a rest, the answer is that of `find`, which has a fault that NOTES.md
-// describes.
-test "a held note is never more than one section, if there's work after a rest" (seed: u32) {
+test "a held note is never more than one section" (seed: u32) {
   set_time_limit(120s)
-  var rng = random.new(seed), text = if rng.chance(0.5) { "..." } else { "Q..." }
+  var rng = random.new(seed), text = ""
   length = rng.between(3, 8)
   for _ in 0..rng.between(3, 14) {
     held = "a".repeat(if rng.chance(0.7) { length } else { rng.between(1, 30) })
     text.add(held + ["X", "Y", "XY", "...", "...", "bcdef", "bbbbb"][rng.below(7)])
   }
 
-  expect_holds_unsplit(text, draw_any_options(edit rng), 3)
+  options = draw_any_options(edit rng)
+  expect_holds_unsplit(["", "...", "Q..."][rng.below(3)] + text, options, 3)
+  expect_holds_unsplit(text.replace(".", "-"), options, 3)
 }
