@@ -3,6 +3,7 @@
 pub module
 
 import ./src/alignment
+import ./src/choices
 import ./src/copies
 import ./src/families
 import ./src/holds
@@ -16,6 +17,7 @@ import ./src/structure
 import ./src/table
 
 pub type Alignment = alignment.Alignment
+pub type BadChoice = choices.BadChoice
 pub type Family = structure.Family
 pub type NotFinite = table.NotFinite
 pub type Options = options.Options
@@ -160,6 +162,25 @@ fn analyze(
   found = structure.of(layout, steady, options, compare)
   if structure.rests_among(found.sections) != resting { panic("the search leaves the rests alone") }
   found
+}
+
+// Returns a new answer, in which the section that holds `frame` is its family's representative.
+// The frames, options and similarity have to be the ones that gave `found`.
+pub fn choose_representative<T: Any>(
+  found: Structure,
+  frames: [T],
+  options: Options,
+  similarity: pure fn(T, T) -> F64,
+  frame: Int,
+) -> Structure fails BadChoice | NotFinite {
+  require frames.size == (found.sections.last()?.span.end else 0)
+
+  choices.choose(
+    found,
+    frame,
+    options,
+    (row, column) => table.cell(frames, row, column, similarity),
+  )
 }
 
 // Lines up any two passages as well as they can be, however alike they are. There's no alignment if
