@@ -1,7 +1,8 @@
 // Makes a section that the caller chooses its family's representative.
 import ./alignment
+import ./holds
 import ./options { Options }
-import ./span { Span }
+import ./span { Span, joined }
 import ./structure { Family, Section, Structure }
 import ./table { NotFinite }
 
@@ -37,7 +38,20 @@ pub fn choose(
 
   var families = copy found.families
   families[chosen.label] = Family { representative: chosen.span, repeats }
-  Structure { ..found, sections, families }
+
+  var steady_labels = found.steady_labels.filter(label => label != chosen.label)
+  if holds.is_mostly_steady_in(bout_with(chosen.span, found), chosen.span, options, compare) {
+    steady_labels.push(chosen.label)
+    steady_labels.sort()
+  }
+
+  Structure { sections, families, steady_labels }
+}
+
+// All of the frames between the rests on either side of a section.
+fn bout_with(section: Span, found: Structure) -> Span {
+  work = found.sections.filter(each => not each.is_rest()).map(each => each.span)
+  joined(work).first_where(bout => bout.contains(section)) else panic("a rest can't be chosen")
 }
 
 // The section as it is once the chosen one stands for its own family. Two repeats of the old

@@ -114,6 +114,16 @@ pub fn Holds.is_mostly_steady(
   longest >= options.min_length and span.length() - longest < options.min_length
 }
 
+// The same, for a caller that doesn't have the bout's holds.
+pub fn is_mostly_steady_in(
+  bout: Span,
+  span: Span,
+  options: Options,
+  compare: pure fn(Int, Int) -> F64 fails NotFinite,
+) -> Bool {
+  find([bout], options.threshold, compare).is_mostly_steady(span, options, compare)
+}
+
 // Moves both ends outward, so that neither cuts a hold.
 pub fn Holds.widened(self, span: Span) -> Span {
   Span { start: @at(span.start).start, end: @at(span.end - 1).end }

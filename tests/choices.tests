@@ -83,6 +83,17 @@ test "a choice can move the excerpt to another family" {
   expect found.families[0].representative == span(17, 27) and found.excerpt() == span(8, 17)
 }
 
+test "a family is steady or not by its new representative, and the excerpt follows" {
+  (steady, lively) = ("aaaaaaaabcd", "aaaaaaabcde")
+  recording = "{steady} ... MNOPQR ... {lively} ... MNOPQR ... zzzzz ... zzzzz"
+  first = analyzed(recording)
+  expect first.form() == "A - B - A - B - C - C"
+  expect first.steady_labels == [0, 2] and first.excerpt() == span(14, 20)
+  found = after_choosing(recording, [23])
+  expect found.steady_labels == [2] and found.excerpt() == span(23, 34)
+  expect after_choosing(recording, [23, 0]) == first
+}
+
 test "a section is refused if another member would miss the threshold against it" {
   recording = "abcdefghij abcd?fghij abcde!g!ij"
   expect analyzed(recording).form() == "A A A"
