@@ -5,7 +5,7 @@ import ./model { span }
 import ./songs { draw_any_options, draw_song, draw_style, same_note }
 
 // Whether one chord is held for a section's worth of frames, and fewer than that are left over.
-fn is_steady(chords: [Int], min_length: Int) -> Bool {
+pub fn is_steady(chords: [Int], min_length: Int) -> Bool {
   var longest = 0, held = 0
   for at, chord in chords {
     held = if chords.get(at - 1) == chord { held + 1 } else { 1 }

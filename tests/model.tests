@@ -1,5 +1,5 @@
 // Slow, plain statements of the rules, written apart from the package's code.
-import refrain { Options, Pair, Span, Structure }
+import refrain { Alignment, Options, Pair, Span, Structure }
 
 pub fn same(a: u8, b: u8) -> F64 {
   if a == b { 1.0 } else { 0.0 }
@@ -86,13 +86,15 @@ pub fn rests_among(idle: [Bool], min_rest: Int, min_length: Int) -> List<Span> {
   rests
 }
 
-// Checks the rules that hold for any input. `rests` has those that the answer should show.
+// Checks the rules that hold for any input. `rests` has those that the answer should show, and
+// `chosen_labels` has the families whose representative the caller chose.
 pub fn expect_rules<T: Any>(
   found: Structure,
   frames: [T],
   options: Options,
   similarity: pure fn(T, T) -> F64,
   rests: [Span] = [],
+  chosen_labels: [Size] = [],
 ) {
   expect found.sections.filter(section => section.is_rest()).map(section => section.span) == rests
 
@@ -134,6 +136,7 @@ pub fn expect_rules<T: Any>(
     members = found.sections.filter(section => section.label == label).map(section => section.span)
     expect members.has(family.representative)
     expect family.repeats == members.filter(member => member != family.representative)
+    if chosen_labels.has(label) { continue }
 
     // No member that could stand for the family is closer to the others, or as close and earlier.
     chosen = closeness(family.representative, members, frames, options, similarity)
@@ -146,8 +149,7 @@ pub fn expect_rules<T: Any>(
   }
 }
 
-// The sum of the other members' similarities to this one, if they're all repeats of it. This relies
-// on `align`, which is compared with all_paths.
+// The sum of the other members' similarities to this one, if they're all repeats of it.
 fn closeness<T: Any>(
   center: Span,
   members: [Span],
@@ -158,12 +160,23 @@ fn closeness<T: Any>(
   var total = 0.0
   for member in members {
     if member == center { continue }
-    lengths = [F64(member.end - member.start), F64(center.end - center.start)]
-    if max(lengths[0] / lengths[1], lengths[1] / lengths[0]) > options.max_stretch { return none }
-    found = try refrain.align(frames, center, member, similarity)
-    if found.similarity < options.threshold { return none }
-    total += found.similarity
+    total += (try as_repeat(center, member, frames, options, similarity)).similarity
   }
 
   total
+}
+
+// The member's alignment, if it's a repeat of the center. This relies on `align`, which is compared
+// with all_paths.
+pub fn as_repeat<T: Any>(
+  center: Span,
+  member: Span,
+  frames: [T],
+  options: Options,
+  similarity: pure fn(T, T) -> F64,
+) -> Alignment? {
+  lengths = [F64(member.end - member.start), F64(center.end - center.start)]
+  if max(lengths[0] / lengths[1], lengths[1] / lengths[0]) > options.max_stretch { return none }
+  found = try refrain.align(frames, center, member, similarity)
+  if found.similarity < options.threshold { none } else { found }
 }

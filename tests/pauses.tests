@@ -14,7 +14,7 @@ fn draw_cycles(edit rng: random.Rng) -> List<Int> {
 
 // A song or some cycles, with idle frames put in or put in place of a note. Many runs of them are
 // shorter than a section.
-fn draw_recording(edit rng: random.Rng) -> Text {
+pub fn draw_recording(edit rng: random.Rng) -> Text {
   notes = if rng.chance(0.5) {
     draw_cycles(edit rng)
   } else {
