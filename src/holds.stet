@@ -114,14 +114,48 @@ pub fn Holds.is_mostly_steady(
   longest >= options.min_length and span.length() - longest < options.min_length
 }
 
-// The same, for a caller that doesn't have the bout's holds.
+// The same, for a caller that doesn't have the bout's holds. It only finds those near the span,
+// since a long silence takes as long as a whole search.
 pub fn is_mostly_steady_in(
   bout: Span,
   span: Span,
   options: Options,
   compare: pure fn(Int, Int) -> F64 fails NotFinite,
 ) -> Bool {
-  find([bout], options.threshold, compare).is_mostly_steady(span, options, compare)
+  var start = span.start
+  while start > bout.start and not ends_any_hold(bout, start, options.threshold, compare) {
+    start -= 1
+  }
+
+  // Whether a frame ends a hold can depend on the one after it.
+  near = Span { start, end: min(span.end + 1, bout.end) }
+  find([near], options.threshold, compare).is_mostly_steady(span, options, compare)
+}
+
+// Whether `find_in` would start a new hold at this frame, wherever the one before it had started.
+fn ends_any_hold(
+  bout: Span,
+  next: Int,
+  threshold: F64,
+  compare: pure fn(Int, Int) -> F64 fails NotFinite,
+) -> Bool {
+  var margin = 0.0, margin_after = 0.0
+  for frame in reverse bout.start..next {
+    margin += generous(compare(frame, next) - threshold)
+    if next + 1 < bout.end {
+      margin_after += generous(compare(frame, next + 1) - threshold)
+    }
+
+    if margin >= 0.0 or margin_after > -2.0 * margin { return false }
+  }
+
+  true
+}
+
+// `margin_against` adds in the other order, so it rounds differently. This is more than that costs.
+fn generous(margin: F64) -> F64 {
+  limited = trail.limited(margin)
+  limited + 0.001 * limited.abs()
 }
 
 // Moves both ends outward, so that neither cuts a hold.

@@ -1,3 +1,4 @@
+import random
 import ./layout { Layout }
 
 fn holds_of(levels: [F64], rests: [Span] = []) -> List<Text> {
@@ -43,4 +44,21 @@ test "the holds don't depend on how large the similarities are" (levels: List<Le
 test "nor do they where a long sum ends in a tie" {
   digits = "3211002020002210000001120000002002020031"
   expect_same_at_any_size(digits.bytes.map(digit => Level(Int(digit - '0'))))
+}
+
+// Many of these margins add up to nothing but rounding, or are saved by the frame after them.
+test "the holds near a span tell whether it's steady as the whole bout's do" (seed: u32) {
+  var rng = random.new(seed)
+  size = rng.between(4, 30)
+  (bout, chance) = (Span { start: rng.below(3), end: size }, rng.float())
+  scores = List.filled_by(size * size, _ => F64(Int(rng.chance(chance))))
+  options = Options { threshold: F64(rng.between(5, 9)) / 10.0, min_length: rng.between(1, 4) }
+  whole = find([bout], options.threshold, (i, j) => scores[i * size + j])
+  for start in bout.start..size {
+    for end in start + 1..=size {
+      span = Span { start, end }
+      expect is_mostly_steady_in(bout, span, options, (i, j) => scores[i * size + j])
+        == whole.is_mostly_steady(span, options, (i, j) => scores[i * size + j])
+    }
+  }
 }

@@ -94,6 +94,23 @@ test "a family is steady or not by its new representative, and the excerpt follo
   expect after_choosing(recording, [23, 0]) == first
 }
 
+test "a choice doesn't go through a silence before it again, or what comes after" {
+  text = "{"z".repeat(40)}abcdefghabcdefghMNOPQRSTMNOPQRST"
+  found = refrain.choose_representative(
+    analyzed(text),
+    List.filled_by(text.size, at => at),
+    usual,
+    (a, b) => if b < 40 or b > 56 {
+      panic("asked about {a} and {b}")
+    } else {
+      same(text[a], text[b])
+    },
+    frame: 50,
+  )
+
+  expect found.form() == "A B B C C" and found.excerpt() == span(48, 56)
+}
+
 test "a section is refused if another member would miss the threshold against it" {
   recording = "abcdefghij abcd?fghij abcde!g!ij"
   expect analyzed(recording).form() == "A A A"
