@@ -62,3 +62,10 @@ test "the holds near a span tell whether it's steady as the whole bout's do" (se
     }
   }
 }
+
+test "a frame isn't sure to end a hold if its margin only rounds below 0 in one order" {
+  scores = [1.0, 1.0, 1.0, 1.0, 1.0, 0.0, 0.0, 0.0, 1.0, 0.0]
+  bout = Span { start: 0, end: 11 }
+  expect find([bout], 0.6, (i, j) => if j == 10 { scores[i] } else { 1.0 }).is_steady(bout)
+  expect not ends_any_hold(bout, 10, 0.6, (i, _) => scores[i])
+}
