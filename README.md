@@ -51,13 +51,67 @@ chords, raise `min_length` too.
 |-|-|
 | `form()` | The labels as text. Each section that never comes back has a letter of its own, and a rest is `-` |
 | `sections` | In order, each with its `span` of frames, its `label`, and its `alignment` to the label's representative, which is none for the representative itself |
-| `families[label]` | The `representative`, which is the member that's closest to the others, and its `repeats` |
+| `families[label]` | The `representative`, which is the member that's closest to the others unless you chose one, and its `repeats` |
 | `steady_labels` | The families that are steady, as a silence is. The representative has one steady stretch of at least `min_length` frames, and fewer than `min_length` other frames |
 | `excerpt()` | The representative whose repeats cover the most frames, or none if nothing comes back. It's only a steady family's if no other comes back |
 
 An alignment lists the `pairs` of frames that correspond. Its `similarity` is the mean, over the
 frames of both passages, of each frame's similarity to its partners. To line up two repeats with each
 other, or any two passages, call `align(frames, first, second, similarity)`.
+
+### Choosing a representative
+
+If you know which performance should stand for its family, name any one of its frames in
+`choose_representative(answer, frames, options, similarity, frame)`. This is demo/choice.stet:
+
+```stet
+import local/refrain { BadChoice, Options }
+
+fn same_letter(a: u8, b: u8) -> F64 {
+  if a == b { 1.0 } else { 0.0 }
+}
+
+fn main() {
+  text = "abcdefghij" + "VWXYZ" + "abbcde?ghhij" + "01234" + "VWXYZ"
+  options = Options { threshold: 0.8, min_length: 4 }
+  song = refrain.find(text.bytes, options, same_letter)
+
+  // Frame 20 is in the second verse, and frame 37 is past the end.
+  for frame in [20, 37] {
+    chosen = refrain.choose_representative(
+      song, text.bytes, options, same_letter, frame,
+    ) catch BadChoice(refusal) {
+      Console.print("{refusal}")  // the chosen frame isn't in the recording
+      continue
+    }
+
+    if chosen.excerpt() is some(excerpt) {
+      Console.print(text[excerpt.start..excerpt.end])  // abbcde?ghhij
+    }
+  }
+}
+```
+
+You get a new answer with the same cuts and labels, in which that family's other members are lined
+up against the chosen section. Other families are as they were, and so is the answer that you passed.
+`steady_labels` and `excerpt()` go by the new representative, so the excerpt may move to another
+family. Choosing a representative changes nothing, and you can choose again in the new answer.
+
+The answer may be from `find` or `find_with_rests`. Pass the frames, options and similarity that gave
+it. The wrong number of frames panics, and other differences aren't noticed. The call can fail with
+`NotFinite`, as `find` can, or with a `BadChoice`:
+
+| `BadChoice` | When |
+|-|-|
+| `no_such_frame` | The frame is negative, or past the end |
+| `in_rest` | The frame is in a rest |
+| `not_a_repeat(member)` | That member of the family would be outside the threshold or `max_stretch` against the chosen section. Two repeats of one passage needn't be repeats of each other |
+
+A choice doesn't search again. It lines up one family, and looks back through the recording to tell
+whether the chosen section is steady, usually at two comparisons a frame. In a song of 100,000
+frames that took 13 ms, and lining up two passages of 30,000 took 2 seconds. It's slower where the
+section begins in a long silence or fades in from one, since that silence is then compared with
+itself.
 
 ### Rests, and counting cycles
 
