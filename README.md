@@ -244,7 +244,18 @@ For `find` and `find_with_rests`:
   are. None of those has repeats that cover more frames than its own, and a tie goes to the first.
   It's none only if no family has any repeats. Telling which families are steady is only tested.
 
-For every alignment, from `find` or `align`:
+For `choose_representative`, given an answer with the frames, options and similarity that gave it:
+- The section that holds the frame is its family's representative, and has no alignment. If it was
+  the representative already, the answer is the same.
+- No cut or label changes, and nor do another family's members, representative and alignments, or
+  whether it's in `steady_labels`. The call can only read the answer that you passed.
+- What's listed for `find_with_rests` is true of the new answer, so you can choose again. Each repeat
+  is within the threshold and `max_stretch` of the representative that its family now has, and its
+  alignment is to that one.
+- `no_such_frame` and `in_rest` are true of the frame, and `not_a_repeat` names another member of its
+  family. That the member really isn't a repeat is only tested.
+
+For every alignment, from `find`, `choose_representative` or `align`:
 - The two passages don't overlap. `align` returns none just if they do, or if one is more than twice
   as long as the other.
 - The pairs run from both passages' first frames to their last, skip no frame, never go back, and
@@ -264,8 +275,12 @@ No proof says that any repeat is found, and one section for each bout of work wo
 **Only tested:**
 - No other alignment scores higher. The tests compare it with every possible path between short
   passages, and scale longer ones up to the largest floats.
-- A representative is the most typical of its family, a repeated section has at least `min_length`
-  frames, and neighbors that never come back are one section unless a rest parts them.
+- A representative that you didn't choose is the most typical of its family, a repeated section has
+  at least `min_length` frames, and neighbors that never come back are one section unless a rest parts
+  them.
+- A choice is carried out whenever it can be, tells whether the chosen section is steady as `find`
+  would, and asks about no frame of a rest. The tests compare drawn choices with a plain model, and
+  time two in long recordings.
 - How long a rest lasts changes nothing but frame numbers, the similarity is never asked about a
   frame of a rest, and 8 million such frames fit in 12 MB.
 - Sets are cut into their cycles, which start where a rest ends. The tests count 20 noisy cycles with

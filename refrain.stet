@@ -175,12 +175,75 @@ pub fn choose_representative<T: Any>(
 ) -> Structure fails BadChoice | NotFinite {
   require frames.size == (found.sections.last()?.span.end else 0)
 
+  claim if succeeds { choices.is_chosen(result, found, frame) }
+  claim if succeeds and is_sound(found, frames, options, similarity) {
+    is_sound(result, frames, options, similarity)
+  } by {
+    structure.spans_are_inside(result, frames.size)
+    prove every at, section in result.sections {
+      if section.alignment is some(lined_up) {
+        scoring.is_true_mean(
+          lined_up,
+          result.families[section.label].representative,
+          section.span,
+          frames,
+          similarity,
+        )
+      }
+    } by {
+      representative = result.families[section.label].representative
+      if section.alignment is some(lined_up)
+          and scoring.is_scored(
+            lined_up,
+            representative,
+            section.span,
+            (row, column) => table.cell(frames, row, column, similarity),
+          ) {
+        scoring.table_gives_true_mean(lined_up, representative, section.span, frames, similarity)
+      }
+    }
+  }
+
+  claim if succeeds
+      and is_sound(found, frames, options, similarity)
+      and result.excerpt() returns some(excerpt) {
+    structure.comes_back(excerpt, result)
+  } by {
+    structure.excerpt_comes_back(result, options)
+  }
+
+  claim if fails BadChoice(refusal) { choices.is_reason(refusal, found, frame) }
+
   choices.choose(
     found,
     frame,
     options,
     (row, column) => table.cell(frames, row, column, similarity),
   )
+}
+
+// What `find` and `find_with_rests` claim of their answers' families and alignments.
+spec fn is_sound<T: Any>(
+  found: Structure,
+  frames: [T],
+  options: Options,
+  similarity: pure fn(T, T) -> F64,
+) -> Bool {
+  structure.covers(found.sections, frames.size)
+    and (every section in found.sections { structure.belongs(section, found.families, options) })
+    and structure.lists_members(found.families, found.sections)
+    and structure.is_labeled_in_order(found.sections)
+    and every section in found.sections {
+      if section.alignment is some(lined_up) {
+        scoring.is_true_mean(
+          lined_up,
+          found.families[section.label].representative,
+          section.span,
+          frames,
+          similarity,
+        )
+      }
+    }
 }
 
 // Lines up any two passages as well as they can be, however alike they are. There's no alignment if

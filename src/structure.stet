@@ -283,7 +283,7 @@ pub spec fn lists_members(families: [Family], sections: [Section]) -> Bool {
   }
 }
 
-spec fn others(sections: [Section], label: Int, representative: Span) -> [Span] {
+pub spec fn others(sections: [Section], label: Int, representative: Span) -> [Span] {
   sections
     .filter(each => each.label == label and each.span != representative)
     .map(each => each.span)
@@ -321,4 +321,20 @@ pub proof fn spans_are_inside(found: Structure, size: Int) {
 
   claim every section in found.sections { section.span.end <= size }
   claim every family in found.families { family.representative.end <= size }
+}
+
+pub proof fn others_ignore_alignments(
+  a: [Section],
+  b: [Section],
+  label: Int,
+  representative: Span,
+) {
+  require a.size == b.size
+  require every at in 0..a.size { a[at].span == b[at].span and a[at].label == b[at].label }
+
+  claim others(a, label, representative) == others(b, label, representative)
+
+  if not a.is_empty() {
+    others_ignore_alignments(a[..a.size - 1], b[..b.size - 1], label, representative)
+  }
 }
