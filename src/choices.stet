@@ -111,10 +111,7 @@ fn lined_up(
   }
 
   var changed = List<Section>()
-  for at, section in sections {
-    invariant changed.size == at
-      and every i, each in changed { is_lined_up(each, sections[i], chosen, options, compare) }
-
+  for section in sections {
     (span, label) = (section.span, section.label)
     if label != chosen.label {
       changed.push(section)

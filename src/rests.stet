@@ -13,6 +13,8 @@ pub fn find(idle: [Bool], min_rest: Size, min_length: Size) -> List<Span> {
     invariant 0 <= start <= frame and is_idle_from(idle, start, frame - start)
     invariant start == 0 or not idle[start - 1]
     invariant every rest in rests { rest.start <= start and rest.end <= frame }
+
+    // Whatever has been found so far is a true rest, even if it grows later.
     invariant every rest in rests { is_resting(rest, idle, min_rest, min_length) }
 
     if not is_idle {
