@@ -95,7 +95,8 @@ fn main() {
 You get a new answer with the same cuts and labels, in which that family's other members are lined
 up against the chosen section. Other families are as they were, and so is the answer that you passed.
 `steady_labels` and `excerpt()` go by the new representative, so the excerpt may move to another
-family. Choosing a representative changes nothing, and you can choose again in the new answer.
+family. Choosing a section that's already a representative changes nothing. You can choose again in
+the new answer, for the same family or another.
 
 The answer may be from `find` or `find_with_rests`. Pass the frames, options and similarity that gave
 it. The wrong number of frames panics, and other differences aren't noticed. The call can fail with
