@@ -231,32 +231,36 @@ and a byte.
 ## What's proved
 
 The proofs are checked for frames of Int, with any options and any similarity function. They're about
-calls that return an answer, and don't say that a call ends, or that it doesn't panic or fail.
+calls that return, and don't say that a call ends, or that it doesn't panic or fail.
+
+**No proof says that any repeat is found, or that a cut is in the right place.** An answer that only
+cut the recording at its rests would satisfy them all.
 
 For `find` and `find_with_rests`:
 - The sections, rests included, cover the frames exactly, in order, with no gap, overlap or empty
   section.
 - A rest has no alignment, is in no family, uses up no label and isn't the excerpt. `find` returns
   no rests.
+- Your idle frames are grouped into rests exactly as described above.
 - A family lists exactly the sections with its label, and its representative is one of them. Labels
-  go by first appearance.
-- The excerpt is a section, and another that lies apart from it has the same label. It's chosen among
-  the families that come back and aren't in `steady_labels`, or if there are none, among those that
-  are. None of those has repeats that cover more frames than its own, and a tie goes to the first.
-  It's none only if no family has any repeats. Telling which families are steady is only tested.
+  go by first appearance. Writing them as letters, in `form()`, is only tested.
+- The excerpt is a section that comes back elsewhere, and there's one whenever any section does.
+- The excerpt is the representative whose repeats cover the most frames, and the first in a tie. A
+  family in `steady_labels` only counts if no other comes back. Telling which families are steady is
+  only tested.
 
 For `choose_representative`, given an answer with the frames, options and similarity that gave it:
 - The section that holds the frame is its family's representative, and has no alignment. If it was
   the representative already, the answer is the same.
-- No cut or label changes, and nor do another family's members, representative and alignments, or
-  whether it's in `steady_labels`. The call can only read the answer that you passed.
-- What's listed for `find_with_rests` is true of the new answer, so you can choose again. Each repeat
-  is within the threshold and `max_stretch` of the representative that its family now has, and its
-  alignment is to that one.
-- `no_such_frame` and `in_rest` are true of the frame, and `not_a_repeat` names another member of its
-  family. That the member really isn't a repeat is only tested.
+- No cut or label changes, and nothing about another family does. The answer that you passed is left
+  as it was.
+- Each repeat is lined up against the representative that its family now has.
+- Everything in the list above is true of the new answer too, so you can choose again.
+- A choice is only refused with `no_such_frame` or `in_rest` if that's true of the frame.
+  `not_a_repeat` names another member of the family, but it's only tested that this member really
+  isn't a repeat.
 
-For every alignment, from `find`, `choose_representative` or `align`:
+For every alignment, whichever call gave it:
 - The two passages don't overlap. `align` returns none just if they do, or if one is more than twice
   as long as the other.
 - The pairs run from both passages' first frames to their last, skip no frame, never go back, and
@@ -265,15 +269,16 @@ For every alignment, from `find`, `choose_representative` or `align`:
   of both passages. That's the mean as floats work it out, and its rounding error isn't bounded, except
   that it always lies between the lowest score and the highest.
 
-**Checked on every call:** each section but a rest either is its label's representative, or is within
-`max_stretch` of it and has an alignment to it whose similarity meets the threshold. The sections that
-are rests are just the rests that were found, so no frame of one is in another section. It's proved
-that those are exactly the rests described above, and that a call returns nothing else. A bug in the
-search would panic instead. Options, spans and a `min_rest` that are out of range panic too.
+**Checked on every call,** and it's proved that no answer is returned that breaks these:
+- Each repeat is within the threshold and `max_stretch` of its representative. A search that broke
+  this would panic, and a choice that would break it is refused.
+- Each rest is one section, and none of its frames is in another. A search that broke this would panic.
 
-No proof says that any repeat is found, and one section for each bout of work would satisfy them all.
+Options, spans and a `min_rest` that are out of range panic too.
 
-**Only tested:**
+**Only tested.** Some of these are known to fail, and REVIEWS.md has the inputs. Two clicks can cut a
+silence into repeats of itself, and make it the excerpt. Two wrong notes, or a piece of a cycle at
+either end of the recording, can divide cycles or spoil their count.
 - No other alignment scores higher. The tests compare it with every possible path between short
   passages, and scale longer ones up to the largest floats.
 - A representative that you didn't choose is the most typical of its family, a repeated section has
