@@ -1,8 +1,9 @@
 // Sets whose cycles change pace.
 import math { tau }
+import random
 import refrain { Options }
 import ./model { expect_rules }
-import ./recordings { expect_form }
+import ./recordings { analyzed, expect_form }
 
 const cycle = "abcdefghij"
 
@@ -31,4 +32,42 @@ test "a set that slows down or speeds up is one family of whole cycles" {
 test "so is one with a rest after each cycle" {
   cycles = List.filled_by(9, at => stretched(cycle, 18 - at))
   expect_form(cycles.join(" ... "), "A - A - A - A - A - A - A - A - A")
+}
+
+// Lengths that rise, fall or come in any order, one of which is within 1.5 times all the others.
+fn draw_lengths(shortest: Int, edit rng: random.Rng) -> List<Int> {
+  middle = rng.between(shortest, shortest * 3 / 2)
+  var lengths = List.filled_by(rng.between(2, 8), _ => rng.between(shortest, middle * 3 / 2))
+  lengths.push(middle)
+  lengths.sort()
+  match rng.below(3) {
+    0 => lengths.reverse()
+    1 => rng.shuffle(edit lengths)
+    else => {}
+  }
+
+  lengths
+}
+
+test "turns are one family whenever one of them could stand for all" {
+  set_time_limit(120s)
+  var rng = random.new(each(0..60))
+  lengths = draw_lengths(rng.between(36, 44), edit rng)
+  expect_turns(lengths, lengths.map(_ => "A").join(" "), [0.85, 0.9][rng.below(2)])
+}
+
+test "so are cycles of held notes, with rests between them" (seed: u32) {
+  var rng = random.new(seed)
+  notes = cycle[..rng.between(8, 10)]
+  cycles = draw_lengths(notes.size, edit rng).map(length => stretched(notes, length))
+  expect_form(cycles.join(" ... "), cycles.map(_ => "A").join(" - "))
+}
+
+// Here a cut may fall anywhere in a held note.
+test "and without rests, in a set that slows down or speeds up" (seed: u32) {
+  var rng = random.new(seed)
+  notes = cycle[..rng.between(8, 10)]
+  var cycles = draw_lengths(notes.size, edit rng).sorted().map(length => stretched(notes, length))
+  if rng.chance(0.5) { cycles.reverse() }
+  expect analyzed(cycles.join("")).form() == cycles.map(_ => "A").join(" ")
 }
