@@ -1,12 +1,7 @@
 # Notes
 
 ## Open questions
-- **What should a choice do if another member isn't a repeat of the chosen section?** Two members can
-  each be close to the representative, and too far from each other. At a threshold of 0.8,
-  `abcdefghij abcd?fghij abcde!g!ij` is A A A, but the last two only score 0.7 together. The ticket
-  would line them up anyway, which breaks rule 3, or rule 8 where it's their lengths that differ. So
-  such a choice is refused, and the refusal names that member. The other way to keep the rules would
-  be to give that member a new label.
+None.
 
 ## Rules that must always hold
 1. Every frame is in exactly one section, and the sections are in order. Each rest is one section,
@@ -78,6 +73,9 @@
   cycles. One that lacks a few frames at an end of its bout isn't whole, even if it meets the
   threshold, unless it only lacks idle frames at its end. A tie goes to the cut at which the
   repetition is seen first.
+- A set that slows down or speeds up is one family of whole cycles, if one of them is within the
+  threshold and `max_stretch` of all the others. That one has to be half as long again as
+  `min_length`, plus two frames.
 - Cycles share a label whatever rests lie between them, and a set is cut into its cycles.
 - A click or strong noise may end a steady stretch, so `aaaaaaaaXaaaaaaaa` is A A. Under a negated
   distance and a threshold of -1, 300 frames of normal noise come apart 1 time in 100 at a deviation
@@ -101,8 +99,9 @@
 - Labels go by first appearance, and AA follows Z. A tie for representative or excerpt goes to the
   one that appears first.
 - A family is steady or not by the representative that it has now, so a choice can change that.
-- A choice is refused if its frame is negative. If several members aren't repeats of the chosen
-  section, the refusal names the first.
+- A choice is refused if another member isn't a repeat of the chosen section, as the owner has
+  decided. So is one whose frame is negative. If several members aren't repeats, the refusal names
+  the first.
 - In a streak or a steady stretch, a similarity counts as at most about 1e280 from the threshold.
   Members whose similarities add up to more than the largest float are tied for representative.
 - An empty sequence has no sections.

@@ -41,3 +41,14 @@ pub fn first_of(
     member == center or alignment.as_repeats(center, member, options, compare) is not none
   }))
 }
+
+// Goes by length alone. The member that's within `max_stretch` of the most others is first, and of
+// those the one with the most room to spare.
+pub fn by_pace(members: [Span], options: Options) -> List<Span> {
+  keyed = members.map(center => {
+    near = members.filter(member => options.allows_pace(center, member))
+    (center, (-near.size, near.map(member => center.stretch_to(member)).max() else 1.0))
+  })
+
+  keyed.sorted_by(each => each.1).map(each => each.0)
+}

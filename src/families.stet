@@ -10,6 +10,7 @@ import ./joins
 import ./layout { Layout }
 import ./margins
 import ./options { Options }
+import ./paces
 import ./repeats
 import ./returns { Reading }
 import ./span { Span, common }
@@ -221,9 +222,48 @@ fn Search.recentered(
   compare: pure fn(Int, Int) -> F64 fails NotFinite,
 ) -> Proposal {
   loop {
+    // This comes first, since a member that `max_stretch` has cut short could pass for typical.
+    if @at_middle_pace(proposal, compare) is some(paced) { proposal = paced }
     typical = centers.ranked(proposal.repeats, @options, compare).first() else return proposal
     other = @propose(typical, compare)
     if other.repeats.size <= proposal.repeats.size { return proposal }
     proposal = other
   }
+}
+
+// Where some performances are too slow or too quick for the center, one at a pace between them may
+// be able to stand for those too.
+fn Search.at_middle_pace(
+  self,
+  proposal: Proposal,
+  compare: pure fn(Int, Int) -> F64 fails NotFinite,
+) -> Proposal? {
+  rough = paces.performances(proposal.center, @free, @holds, @options, compare)
+  missed = rough.filter(each => not @options.allows_pace(each, proposal.center))
+  if missed.is_empty() { return none }
+
+  // Their ends are surer when they're found from the middle.
+  middle = centers.by_pace(rough, @options)[0]
+  all = paces.performances(middle, @free, @holds, @options, compare)
+  center = centers.by_pace(all, @options)[0]
+  if center.length() < @options.sure_length() { return none }
+
+  // Chance can lead from one passage to another that only overlaps it.
+  start = proposal.center.start
+  if not all.any(each => (each.start - start).abs() <= @options.min_length / 4) { return none }
+  found = all.filter(each => alignment.as_repeats(center, each, @options, compare) is not none)
+  paced = Proposal { center, repeats: found }
+  members = paced.members()
+  is_gained = missed.all(span => members.any(member => member.has(span.middle())))
+  if is_gained and not found.is_empty() and paced.extent() >= proposal.extent() {
+    paced
+  } else {
+    none
+  }
+}
+
+// How many performances it has, and then how many frames.
+fn Proposal.extent(self) -> (Int, Int) {
+  members = @members()
+  (members.size, members.sum(member => member.length()))
 }

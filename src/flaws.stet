@@ -38,8 +38,7 @@ pub fn hidden_passages(
   options: Options,
   compare: pure fn(Int, Int) -> F64 fails NotFinite,
 ) -> List<Span> {
-  // Shorter passages than this are too often chance.
-  shortest = 3 * options.min_length / 2 + 2
+  shortest = options.sure_length()
 
   // Each run is twice as long as the flaw, so the longer is at least two fifths of the passage.
   long_run = (2 * shortest).ceil_div(5)

@@ -10,7 +10,8 @@ pub data Options {
 }
 
 pub fn Options.allows_pace(self, first: Span, second: Span) -> Bool {
-  longer = max(first.length(), second.length())
-  shorter = min(first.length(), second.length())
-  F64(longer) / F64(shorter) <= @max_stretch
+  first.stretch_to(second) <= @max_stretch
 }
+
+// A looser likeness between passages that are shorter than this is too often chance.
+pub fn Options.sure_length(self) -> Int { 3 * @min_length / 2 + 2 }

@@ -1,6 +1,7 @@
 // A repeat's ends are seldom exact, which leaves slivers: free pieces too short to be sections.
 // Each one goes to a neighbor, so that it doesn't clutter the form.
 import ./alignment
+import ./centers
 import ./layout { Layout, Piece }
 import ./options { Options }
 import ./table { NotFinite }
@@ -11,6 +12,40 @@ pub fn is_sliver(piece: Piece, options: Options) -> Bool {
 
 // A sliver stays where taking it in would put a neighbor's family outside the options.
 pub fn absorb(
+  edit layout: Layout,
+  options: Options,
+  compare: pure fn(Int, Int) -> F64 fails NotFinite,
+) {
+  claim layout.size == old layout.size
+
+  absorb_each(edit layout, options, compare)
+
+  // A center at the very limit on pace leaves no room, where another member would.
+  var is_moved = false
+  for family in families_beside_slivers(layout, options) {
+    members = centers.by_pace(layout.members(family), options)
+    center = centers.first_of(members, options, compare) else panic("its own center will do")
+    if center == layout.centers[family] { continue }
+    layout.set_family(family, center, members.filter(member => member != center))
+    is_moved = true
+  }
+
+  if is_moved { absorb_each(edit layout, options, compare) }
+}
+
+fn families_beside_slivers(layout: Layout, options: Options) -> List<Size> {
+  var families = List<Size>()
+  for at, piece in layout.pieces {
+    if not is_sliver(piece, options) { continue }
+    for next in [at - 1, at + 1] {
+      if layout.pieces.get(next)?.family is some(family) { families.push_unique(family) }
+    }
+  }
+
+  families
+}
+
+fn absorb_each(
   edit layout: Layout,
   options: Options,
   compare: pure fn(Int, Int) -> F64 fails NotFinite,

@@ -9,6 +9,11 @@ pub fn Span.length(self) -> Size { @end - @start }
 
 pub fn Span.middle(self) -> Size { @start + @length() / 2 }
 
+// How many times as long as the shorter span the longer is.
+pub fn Span.stretch_to(self, other: Span) -> F64 {
+  F64(max(@length(), other.length())) / F64(min(@length(), other.length()))
+}
+
 pub fn Span.has(self, frame: Int) -> Bool { @start <= frame < @end }
 
 pub fn Span.overlaps(self, other: Span) -> Bool { @start < other.end and other.start < @end }
