@@ -54,6 +54,10 @@ None.
   less than 1.5 times `min_length`.
 - A verse with fewer than `min_length` frames on both sides of its flaw has to be half as long again
   as `min_length`, plus two frames. So at a `min_length` of 4, `abcdefg` and `abc?efg` aren't repeats.
+- A performance with one wrong note that meets the threshold is whole, and doesn't move the others'
+  cuts. A held note counts as one. README.md gives the limits on this.
+- A return that only lacks its first or last note takes the frame beside it as a wrong one, if it
+  has two other performances, and that frame is in no other repeat.
 - Parts that only ever occur together are one section, so verse, refrain, verse, refrain is A A.
   That holds with a flaw between them too, if the whole still meets the threshold, but never with a
   rest between them. A cycle that's interrupted by a rest is two pieces.
@@ -68,8 +72,9 @@ None.
 - Fewer than `min_length` unrelated frames beside such a return may stay a section of their own, as
   they may beside any repeat.
 - Cycles that follow each other directly are cut at the point where their repetition is first seen.
-  That may be before a flaw, if it makes room for one more cycle. Cycles shorter than `min_length`
-  are grouped. They're cut to start where a rest ends instead, if that makes room for more whole
+  That may be before a flaw, if it makes room for one more cycle. It's also before one wrong note if
+  their bout starts there, or if the last cycle would otherwise lack its end. Cycles shorter than
+  `min_length` are grouped. They're cut to start where a rest ends instead, if that makes room for more whole
   cycles. One that lacks a few frames at an end of its bout isn't whole, even if it meets the
   threshold, unless it only lacks idle frames at its end. A tie goes to the cut at which the
   repetition is seen first.

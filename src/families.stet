@@ -17,6 +17,7 @@ import ./span { Span, common }
 import ./streaks { Pace, Passages }
 import ./table { NotFinite }
 import ./trail
+import ./wholes
 
 // What one family is chosen from. `idle` says of each frame whether it's idle.
 type Search { free: List<Span>, holds: read Holds, idle: [Bool], options: Options }
@@ -79,6 +80,7 @@ pub fn find(
     } else {
       joins.join_all(edit layout, holds, options, compare)
       flaws.reach_past(edit layout, holds, options, compare)
+      wholes.mend(edit layout, holds, options, compare)
       return
     }
   }
@@ -238,6 +240,11 @@ fn Search.at_middle_pace(
   proposal: Proposal,
   compare: pure fn(Int, Int) -> F64 fails NotFinite,
 ) -> Proposal? {
+  if proposal.repeats.is_empty()
+      or 2 * proposal.center.length() < @options.sure_length() + @options.min_length {
+    return none
+  }
+
   rough = paces.performances(proposal.center, @free, @holds, @options, compare)
   missed = rough.filter(each => not @options.allows_pace(each, proposal.center))
   if missed.is_empty() { return none }

@@ -17,7 +17,7 @@ pub fn Edge.new(passage: Span, side: Side, region: Span) -> Edge {
   Edge { passage, side, room }
 }
 
-fn Edge.frame(self, at: Int) -> Int {
+pub fn Edge.frame(self, at: Int) -> Int {
   if @side is :before { @passage.start - 1 - at } else { @passage.end + at }
 }
 
