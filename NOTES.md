@@ -18,7 +18,8 @@ None.
    few frames may fall short.
 8. One section may take 1.5 times as long as another, which the caller can change, and may briefly
    run at up to twice its pace.
-9. A steady stretch, such as a silence, is one passage, and never a run of repeats.
+9. A steady stretch, such as a silence, is one passage. The pieces of an unbroken one are never
+   repeats of each other, whatever clicks lie beside it.
 10. A chorus isn't called new just because its other performances share a short lead-in or tail.
     README.md gives the limit on this.
 11. A verse with one short flaw is found whole, if what lies beyond the flaw matches for twice as
@@ -84,14 +85,19 @@ None.
 - Cycles share a label whatever rests lie between them, and a set is cut into its cycles.
 - A click or strong noise may end a steady stretch, so `aaaaaaaaXaaaaaaaa` is A A. Under a negated
   distance and a threshold of -1, 300 frames of normal noise come apart 1 time in 100 at a deviation
-  of 0.3, about 35 times at 0.4, and nearly always at 0.5. A passage with such a click in it needn't
-  count as steady, so it can be the excerpt.
+  of 0.3, about 35 times at 0.4, and nearly always at 0.5.
+- A silence with clicks in it is matched as a steady stretch is, and never cut between them. That's
+  a passage that would be a repeat of plain silence, or that's less than a fifth clicks of one or two
+  frames. Cycles that are only a tick are therefore cut at their ticks.
+- Silences on both sides of a click are two passages, unless the same pattern comes back frame for
+  frame. Such a pattern isn't steady, so it can be the excerpt.
 - A lone frame doesn't end a steady stretch if it falls short of the threshold by less than half of
   what the next frame passes it by.
-- Two steady stretches that touch aren't repeats if all of the second is like the first's last frame.
+- A steady stretch isn't a repeat of the passage just before it, such as a fade, if on average it's
+  like that passage's last frame.
 - A steady stretch matches only other whole steady stretches, within `max_stretch` of its length. As
   in any repeat, a few frames may be flaws, and they count toward the length.
-- A silence may make up its length with the notes beside it. So at a threshold of 0.8,
+- A silence may make up its length with notes beside it that no tune needs. So at a threshold of 0.8,
   `aaaabcdeaaaaaaa` is A B A, with `aaaab` as the first A, though 7 is more than 1.5 times 4.
 - Where a trim gains one set a cycle, the other sets keep their cuts if rule 3 allows it.
 - A family isn't trimmed if that would split a steady stretch, and one isn't split to make room for
@@ -100,7 +106,8 @@ None.
   every frame meets the threshold against its counterpart.
 - Neighboring passages that never come back are one section, unless a rest parts them.
 - Fewer than `min_length` frames beside a repeat join a neighboring section, but never a rest. They
-  stay a section of their own if that would take a family outside the threshold or `max_stretch`.
+  stay a section of their own if that would take a family outside the threshold or `max_stretch`, or
+  if they hold a click that would stop a silence from being steady.
 - Labels go by first appearance, and AA follows Z. A tie for representative or excerpt goes to the
   one that appears first.
 - A family is steady or not by the representative that it has now, so a choice can change that.

@@ -157,7 +157,7 @@ fn analyze(
   var layout = Layout.new(idle.size, resting)
   steady = holds.find(layout.free_regions(1), options.threshold, compare)
   families.find(edit layout, steady, idle, options, compare)
-  slivers.absorb(edit layout, options, compare)
+  slivers.absorb(edit layout, steady, options, compare)
   copies.gather(edit layout, steady, options, compare)
   found = structure.of(layout, steady, options, compare)
   if structure.rests_among(found.sections) != resting { panic("the search leaves the rests alone") }

@@ -43,8 +43,7 @@ fn members_with(piece: Piece, layout: Layout) -> List<Span> {
   layout.members(family).sorted_by(member => member != layout.centers[family])
 }
 
-// Frames can only be compared by their similarity, so a copy is what matches frame for frame. A
-// piece of a steady stretch is a copy of nothing.
+// A piece of a steady stretch is a copy of nothing.
 fn are_copies(
   a: Span,
   b: Span,
@@ -54,9 +53,5 @@ fn are_copies(
 ) -> Bool {
   if a == b or a.length() != b.length() { return false }
   if [a, b].any(span => holds.is_steady(span) and holds.widened(span) != span) { return false }
-  for i in 0..a.length() {
-    if not trail.is_match(compare(a.start + i, b.start + i), options) { return false }
-  }
-
-  not holds.are_one_stretch(a, b, options.threshold, compare)
+  trail.is_copy(a, b, options, compare) and not holds.carries_on(a, b, options.threshold, compare)
 }

@@ -13,6 +13,7 @@ import ./options { Options }
 import ./paces
 import ./repeats
 import ./returns { Reading }
+import ./silences
 import ./span { Span, common }
 import ./streaks { Pace, Passages }
 import ./table { NotFinite }
@@ -50,29 +51,11 @@ pub fn find(
       :flaws => Passages { all: flaws.hidden_passages(search.free, holds, options, compare) }
     }
 
-    passages = found.all
-    var tried = Set<Span>()
-    for passage in passages {
-      while search.seeds_in(passage).first_where(each => not tried.has(each)) is some(seed) {
-        tried.add(seed)
-        first = search.shifted(search.propose(seed, compare), passages, compare)
-        whole = search.recentered(first, compare)
-        if whole.repeats.is_empty() { continue }
-        proposal = if holds.has_rest_before_work() {
-          search.cut_by_rests(whole, found, compare)
-        } else {
-          search.narrowed(whole, passages, compare)
-        }
-
-        layout.add_family(proposal.center, proposal.repeats)
-        search.free = layout.free_regions(options.min_length)
-      }
-    }
-
+    search.add_families(edit layout, found, compare)
     if layout.centers.size > count {
       margins.trim(edit layout, count, holds, options, compare)
       (search.free, source) = (layout.free_regions(options.min_length), :streaks(:varied))
-    } else if source is :streaks(:varied) and not passages.is_empty() {
+    } else if source is :streaks(:varied) and not found.all.is_empty() {
       // A streak that bends too far to be a repeat can still hide an even one.
       source = :streaks(:even)
     } else if source is :streaks(_) {
@@ -86,14 +69,83 @@ pub fn find(
   }
 }
 
-// The free parts of a passage that are long enough to be sections. A piece of a hold stands for the
-// whole of it.
-fn Search.seeds_in(self, passage: Span) -> List<Span> {
-  @free.filter_map(region => {
-    part = try passage.intersection(region)
-    if part.length() < @options.min_length { return none }
-    if @holds.is_steady(part) { @holds.widened(part).intersection(region) } else { part }
-  })
+// Makes a family of each passage that still has repeats among the free frames.
+fn Search.add_families(
+  edit self,
+  edit layout: Layout,
+  found: Passages,
+  compare: pure fn(Int, Int) -> F64 fails NotFinite,
+) {
+  claim layout.size == old layout.size
+
+  var tried = Set<Span>(), put_off = List<Span>()
+  for passage in found.all {
+    while @seeds_in(passage, compare).first_where(each => not tried.has(each)) is some(seed) {
+      tried.add(seed)
+      proposal = @family_of(seed, found, compare) else continue
+
+      // A silence may make up its length with a note beside it, but not one that a tune needs.
+      if silences.is_quiet(proposal.center, @holds, @options, compare)
+          and proposal.members()
+            .any(each => silences.cuts_a_sound(each, @holds, @options, compare)) {
+        put_off.push(seed)
+      } else {
+        @add(edit layout, proposal)
+      }
+    }
+  }
+
+  for seed in put_off {
+    if not @free.any(region => region.contains(seed)) { continue }
+    @add(edit layout, @family_of(seed, found, compare) else continue)
+  }
+}
+
+fn Search.family_of(
+  self,
+  seed: Span,
+  found: Passages,
+  compare: pure fn(Int, Int) -> F64 fails NotFinite,
+) -> Proposal? {
+  whole = @recentered(@shifted(@propose(seed, compare), found.all, compare), compare)
+  if whole.repeats.is_empty() { return none }
+  if @holds.has_rest_before_work() {
+    @cut_by_rests(whole, found, compare)
+  } else {
+    @narrowed(whole, found.all, compare)
+  }
+}
+
+fn Search.add(edit self, edit layout: Layout, proposal: Proposal) {
+  claim layout.size == old layout.size
+
+  layout.add_family(proposal.center, proposal.repeats)
+  @free = layout.free_regions(@options.min_length)
+}
+
+// The free parts of a passage that are long enough to be sections. A piece of a silence stands for
+// the whole of it.
+fn Search.seeds_in(
+  self,
+  passage: Span,
+  compare: pure fn(Int, Int) -> F64 fails NotFinite,
+) -> List<Span> {
+  var seeds = List<Span>()
+  for region in @free {
+    part = passage.intersection(region) else continue
+    if part.length() < @options.min_length { continue }
+    for seed in silences.seeds_for(part, @holds, @options, compare) {
+      free = seed.intersection(region) else continue
+      if free.length() >= @options.min_length { seeds.push_unique(free) }
+    }
+  }
+
+  seeds
+}
+
+// Whether the span is free, could be a section, and isn't a piece of a silence.
+fn Search.is_seed(self, span: Span, compare: pure fn(Int, Int) -> F64 fails NotFinite) -> Bool {
+  @seeds_in(span, compare).first() == span
 }
 
 fn Search.propose(
@@ -119,7 +171,7 @@ fn Search.shifted(
     flaws.earlier_cycle(center, next, region, @holds, @options, compare) else return proposal
 
   // A piece of a hold isn't a cycle.
-  if @seeds_in(earlier) != [earlier] { return proposal }
+  if not @is_seed(earlier, compare) { return proposal }
   other = @propose(earlier, compare)
   if other.repeats.size > proposal.repeats.size and @narrowed(other, passages, compare) == other {
     other
@@ -139,7 +191,7 @@ fn Search.narrowed(
   var tried = List<Span>(), is_narrowed = false
   for passage in passages {
     inside = passage.intersection(proposal.center) else continue
-    part = @seeds_in(inside).first() else continue
+    part = @seeds_in(inside, compare).first() else continue
     if not divides(part, proposal.center, @options.min_length) { continue }
     if tried.any(other => other.is_near(part, @options.min_length / 2)) { continue }
     narrower = @propose(part, compare)

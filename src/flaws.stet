@@ -7,6 +7,7 @@ import ./layout { Layout }
 import ./options { Options }
 import ./reach { Edge, Reach, Side }
 import ./runs
+import ./silences
 import ./span { Span }
 import ./table { NotFinite }
 
@@ -24,6 +25,14 @@ pub fn reach_past(
     for side in Side.all {
       while grown(edges_of(layout, family, side), max_flaw, holds, options, compare)
           is some(members) {
+        // A click parts two silences, so it isn't a flaw in one.
+        if members.any(
+          member => silences.is_quiet(member, holds, options, compare)
+            and silences.is_broken(member, holds, options, compare)
+        ) {
+          break
+        }
+
         layout.set_family(family, members[0], members[1..])
       }
     }

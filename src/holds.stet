@@ -48,12 +48,12 @@ fn find_in(
 
 fn margin_against(
   hold: Span,
-  later: Int,
+  other: Int,
   threshold: F64,
   compare: pure fn(Int, Int) -> F64 fails NotFinite,
 ) -> F64 {
   var margin = 0.0
-  for frame in hold.start..hold.end { margin += trail.limited(compare(frame, later) - threshold) }
+  for frame in hold.start..hold.end { margin += trail.limited(compare(frame, other) - threshold) }
   margin
 }
 
@@ -74,9 +74,35 @@ pub fn Holds.at(self, frame: Int) -> Span {
 
 pub fn Holds.is_steady(self, span: Span) -> Bool { @at(span.start).contains(span) }
 
+// The span, cut wherever a hold ends.
+pub fn Holds.pieces_of(self, span: Span) -> List<Span> {
+  var pieces = List<Span>(), start = span.start
+  while start < span.end {
+    end = min(@at(start).end, span.end)
+    pieces.push(Span { start, end })
+    start = end
+  }
+
+  pieces
+}
+
 // A hold that begins in a fade can end partway through the silence after it. The rest of that
 // silence is then a hold of its own, though all of it is like the frame just before it.
-pub fn Holds.are_one_stretch(
+fn is_same_stretch(
+  later: Span,
+  threshold: F64,
+  compare: pure fn(Int, Int) -> F64 fails NotFinite,
+) -> Bool {
+  for frame in later.start..later.end {
+    if compare(later.start - 1, frame) < threshold { return false }
+  }
+
+  true
+}
+
+// Whether the later of two passages is a steady stretch that carries on from the earlier's last
+// frame, as a silence does from a fade. Nothing has then gone away and come back.
+pub fn Holds.carries_on(
   self,
   a: Span,
   b: Span,
@@ -84,12 +110,9 @@ pub fn Holds.are_one_stretch(
   compare: pure fn(Int, Int) -> F64 fails NotFinite,
 ) -> Bool {
   (earlier, later) = if a.start < b.start { (a, b) } else { (b, a) }
-  if earlier.end != later.start or not @is_steady(earlier) or not @is_steady(later) { return false }
-  for frame in later.start..later.end {
-    if compare(earlier.end - 1, frame) < threshold { return false }
-  }
-
-  true
+  earlier.end == later.start
+    and @is_steady(later)
+    and margin_against(later, earlier.end - 1, threshold, compare) >= 0.0
 }
 
 // Whether the span has one steady stretch that could be a section, and too few other frames for
@@ -103,7 +126,7 @@ pub fn Holds.is_mostly_steady(
   var start = span.start, end = span.start, longest = 0
   while end < span.end {
     piece = Span { start: end, end: min(@at(end).end, span.end) }
-    if end > span.start and not @are_one_stretch(@at(end - 1), piece, options.threshold, compare) {
+    if end > span.start and not is_same_stretch(piece, options.threshold, compare) {
       start = piece.start
     }
 

@@ -8,6 +8,7 @@ import ./layout { Layout, Piece }
 import ./options { Options }
 import ./repeats
 import ./returns
+import ./silences
 import ./slivers
 import ./span { Span, common, joined }
 import ./table { NotFinite }
@@ -86,6 +87,7 @@ fn best_trial(
 
   var first: Trial? = none
   for core in cores {
+    if not holds.is_steady(core) and silences.is_quiet(core, holds, options, compare) { continue }
     var trial = Trial { layout, family, core, holds, options }
     if not trial.take_returns(places, compare) { continue }
     trial.grow_neighbors(compare)

@@ -4,6 +4,7 @@
 import ./holds { Holds }
 import ./options { Options }
 import ./repeats
+import ./silences
 import ./span { Span }
 import ./table { NotFinite }
 import ./trail
@@ -21,7 +22,7 @@ pub fn performances(
   compare: pure fn(Int, Int) -> F64 fails NotFinite,
 ) -> List<Span> {
   // A steady stretch has a length, but no pace.
-  if holds.is_steady(passage) { return [passage] }
+  if silences.is_quiet(passage, holds, options, compare) { return [passage] }
   loose = Options { ..options, max_stretch: 2.0 }
   var found = repeats.find(passage, regions, holds, loose, compare)
   found.retain(span => passage.stretch_to(span) < sure_stretch)
@@ -52,7 +53,10 @@ fn at_length(
 
   matches
     .map(each => each.span)
-    .filter(span => span.length() >= options.min_length and not holds.is_steady(span))
+    .filter(
+      span => span.length() >= options.min_length
+        and not silences.is_quiet(span, holds, options, compare)
+    )
 }
 
 // A trail leaves out a few frames where the first or last note lasts longer than the passage's. A

@@ -3,6 +3,7 @@
 import ./alignment
 import ./holds { Holds }
 import ./options { Options }
+import ./silences
 import ./span { Span }
 import ./table { NotFinite }
 import ./trail { Cell, empty_cell }
@@ -23,22 +24,34 @@ pub fn find(
   options: Options,
   compare: pure fn(Int, Int) -> F64 fails NotFinite,
 ) -> List<Span> {
+  is_quiet = silences.is_quiet(passage, holds, options, compare)
   var matches = List<Match>()
   for region in regions.flat_map(each => each.without(passage)) {
     if region.length() < options.min_length { continue }
     for rough in trails_across(passage, 0, region, options, compare) {
-      if fitted(rough, region, holds, options) is some(found) {
+      if fitted(rough, is_quiet, region, holds, options, compare) is some(found) {
         matches.push(found)
       } else if not options.allows_pace(passage, rough.span) {
         // A trail that bends too far may have won only narrowly over an even one.
         even = even_match(passage, rough.span.end, region, options, compare) else continue
-        matches.push(fitted(even, region, holds, options) else continue)
+        matches.push(fitted(even, is_quiet, region, holds, options, compare) else continue)
       }
     }
   }
 
+  // A broken silence is several passages, unless the same pattern comes back frame for frame.
+  if is_quiet {
+    is_broken = silences.is_broken(passage, holds, options, compare)
+    allowed = Set.of(matches.map(each => each.span)).filter(span => {
+      not (is_broken or silences.is_broken(span, holds, options, compare))
+        or trail.is_copy(passage, span, options, compare)
+    })
+
+    matches.retain(each => allowed.has(each.span))
+  }
+
   best_disjoint(matches).map(each => each.span).filter(span => {
-    not holds.are_one_stretch(passage, span, options.threshold, compare)
+    not holds.carries_on(passage, span, options.threshold, compare)
       and alignment.as_repeats(passage, span, options, compare) is not none
   })
 }
@@ -55,19 +68,25 @@ pub fn partial(
   best_disjoint(trails_across(passage, slack, region, options, compare))
 }
 
-// The match with no hold cut, if it's then of a length that the options allow.
-fn fitted(rough: Match, region: Span, holds: Holds, options: Options) -> Match? {
-  span = try with_whole_holds(rough.span, rough.part, region, holds)
+// The match with no hold cut, if it's then of a length that the options allow. A quiet passage
+// matches any piece of a silence, so it's only compared with whole ones, and never with its own.
+fn fitted(
+  rough: Match,
+  is_quiet: Bool,
+  region: Span,
+  holds: Holds,
+  options: Options,
+  compare: pure fn(Int, Int) -> F64 fails NotFinite,
+) -> Match? {
+  var span = rough.span
+  whole = holds.widened(span)
+  if whole != span and (is_quiet or silences.is_quiet(span, holds, options, compare)) {
+    if whole.overlaps(rough.part) { return none }
+    span = try whole.intersection(region)
+  }
+
   if span.length() < options.min_length or not options.allows_pace(rough.part, span) { return none }
   Match { ..rough, span }
-}
-
-// A steady passage matches any piece of a hold, so it's only compared with whole ones, and never
-// with its own.
-fn with_whole_holds(span: Span, passage: Span, region: Span, holds: Holds) -> Span? {
-  if not holds.is_steady(passage) and not holds.is_steady(span) { return span }
-  whole = holds.widened(span)
-  if whole.overlaps(passage) { none } else { whole.intersection(region) }
 }
 
 // Returns the best trail that ends in each column, if that gains anything. It runs from the

@@ -28,7 +28,7 @@ fn Search.cycles_in(
   period = try found.periods.first_where(each => {
     each.length() + @options.min_length <= whole.center.length()
       and members.any(member => member.has(each.middle()))
-      and @seeds_in(each) == [each]
+      and @is_seed(each, compare)
   })
 
   first = @recentered(@shifted(@propose(period, compare), found.all, compare), compare)
@@ -103,8 +103,7 @@ fn Search.opening(
   Span { start, end: min(start + center.length(), region.end) }
 }
 
-// Two cycles in a row have all of one that's cut at any other point. As a seed, it's long enough to
-// be a section, and isn't a piece of a hold.
+// Two cycles in a row have all of one that's cut at any other point.
 fn Search.is_same_cycle(
   self,
   opening: Span,
@@ -112,7 +111,7 @@ fn Search.is_same_cycle(
   two: Span,
   compare: pure fn(Int, Int) -> F64 fails NotFinite,
 ) -> Bool {
-  @seeds_in(opening) == [opening]
+  @is_seed(opening, compare)
     and @options.allows_pace(opening, center)
     and (opening.overlaps(two)
       or not repeats.find(opening, [two], @holds, @options, compare).is_empty())

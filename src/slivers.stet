@@ -2,8 +2,11 @@
 // Each one goes to a neighbor, so that it doesn't clutter the form.
 import ./alignment
 import ./centers
+import ./holds { Holds }
 import ./layout { Layout, Piece }
 import ./options { Options }
+import ./silences
+import ./span { Span }
 import ./table { NotFinite }
 
 pub fn is_sliver(piece: Piece, options: Options) -> Bool {
@@ -13,12 +16,13 @@ pub fn is_sliver(piece: Piece, options: Options) -> Bool {
 // A sliver stays where taking it in would put a neighbor's family outside the options.
 pub fn absorb(
   edit layout: Layout,
+  holds: Holds,
   options: Options,
   compare: pure fn(Int, Int) -> F64 fails NotFinite,
 ) {
   claim layout.size == old layout.size
 
-  absorb_each(edit layout, options, compare)
+  absorb_each(edit layout, holds, options, compare)
 
   // A center at the very limit on pace leaves no room, where another member would.
   var is_moved = false
@@ -30,7 +34,7 @@ pub fn absorb(
     is_moved = true
   }
 
-  if is_moved { absorb_each(edit layout, options, compare) }
+  if is_moved { absorb_each(edit layout, holds, options, compare) }
 }
 
 fn families_beside_slivers(layout: Layout, options: Options) -> List<Size> {
@@ -47,6 +51,7 @@ fn families_beside_slivers(layout: Layout, options: Options) -> List<Size> {
 
 fn absorb_each(
   edit layout: Layout,
+  holds: Holds,
   options: Options,
   compare: pure fn(Int, Int) -> F64 fails NotFinite,
 ) {
@@ -55,10 +60,28 @@ fn absorb_each(
   // Going backward keeps the positions of the pieces that are still to be visited.
   for at in reverse 0..layout.pieces.size {
     if not is_sliver(layout.pieces[at], options) { continue }
-    if best_boundary(layout, at, options, compare) is some(boundary) {
+    boundary = best_boundary(layout, at, options, compare) else continue
+    if not breaks_a_silence(layout, at, boundary, holds, options, compare) {
       layout.dissolve(at, boundary)
     }
   }
+}
+
+// A silence that took in a click and the frames beyond it could become the excerpt.
+fn breaks_a_silence(
+  layout: Layout,
+  at: Int,
+  boundary: Size,
+  holds: Holds,
+  options: Options,
+  compare: pure fn(Int, Int) -> F64 fails NotFinite,
+) -> Bool {
+  [at - 1, at + 1].filter(next => layout.can_grow(next)).any(next => {
+    was = layout.pieces[next].span
+    grown = Span { start: min(was.start, boundary), end: max(was.end, boundary) }
+    holds.is_mostly_steady(was, options, compare)
+      and silences.is_broken(grown, holds, options, compare)
+  })
 }
 
 // Where the sliver's neighbors should meet. It's only shared if neither can take all of it.

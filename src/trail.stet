@@ -1,6 +1,8 @@
 // The step that's shared by the two searches for diagonal paths through the table. It works a row
 // at a time, and remembers only where each path began.
 import ./options { Options }
+import ./span { Span }
+import ./table { NotFinite }
 
 // The best path to some cell.
 pub data Trail {
@@ -44,6 +46,21 @@ pub fn gain_of(similarity: F64, options: Options) -> F64 {
 }
 
 pub fn is_match(similarity: F64, options: Options) -> Bool { gain_of(similarity, options) > 0.0 }
+
+// Frames can only be compared by their similarity, so a copy is what matches frame for frame.
+pub fn is_copy(
+  a: Span,
+  b: Span,
+  options: Options,
+  compare: pure fn(Int, Int) -> F64 fails NotFinite,
+) -> Bool {
+  if a.length() != b.length() { return false }
+  for i in 0..a.length() {
+    if not is_match(compare(a.start + i, b.start + i), options) { return false }
+  }
+
+  true
+}
 
 // Steps diagonally into a cell, and leaves no way to go on but diagonally.
 pub inline fn advance_evenly(entering: Trail, gain: F64, options: Options) -> Cell {

@@ -9,6 +9,7 @@ import ./layout { Layout }
 import ./options { Options }
 import ./reach { Edge, Side }
 import ./repeats
+import ./silences
 import ./span { Span, joined }
 import ./table { NotFinite }
 import ./trail
@@ -162,7 +163,10 @@ fn Mending.is_promising(
   member: Span,
   compare: pure fn(Int, Int) -> F64 fails NotFinite,
 ) -> Bool {
-  if seed.length() < @options.min_length or @holds.is_steady(seed) { return false }
+  if seed.length() < @options.min_length or silences.is_quiet(seed, @holds, @options, compare) {
+    return false
+  }
+
   if seed == member {
     return @members.any(other => other.length() < member.length())
   }
@@ -346,7 +350,10 @@ fn Mending.center_of_remainders(
 ) -> Span? {
   if wholes.center.length() - @members[0].length() < @options.min_length - 1
       or parts.any(part => left.count(each => part.contains(each)) != 1)
-      or left.any(each => each.length() < @options.min_length or @holds.is_steady(each)) {
+      or left.any(
+        each => each.length() < @options.min_length
+          or silences.is_quiet(each, @holds, @options, compare)
+      ) {
     return none
   }
 
