@@ -71,3 +71,13 @@ test "and without rests, in a set that slows down or speeds up" (seed: u32) {
   if rng.chance(0.5) { cycles.reverse() }
   expect analyzed(cycles.join("")).form() == cycles.map(_ => "A").join(" ")
 }
+
+test "two speeds are a family of whole cycles each, whichever comes first" {
+  (first, second) = each((70, 40), (40, 70))
+  expect_turns(List.filled(5, first) + List.filled(5, second), "A A A A A B B B B B")
+}
+
+test "so are cycles whose notes are all doubled" {
+  cycles = List.filled(4, cycle) + List.filled(4, stretched(cycle, 20))
+  expect_form(cycles.join(" "), "A A A A B B B B")
+}
