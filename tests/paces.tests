@@ -81,3 +81,29 @@ test "so are cycles whose notes are all doubled" {
   cycles = List.filled(4, cycle) + List.filled(4, stretched(cycle, 20))
   expect_form(cycles.join(" "), "A A A A B B B B")
 }
+
+// Two runs of two to seven cycles, whose lengths are further apart than `max_stretch` allows.
+fn draw_speeds(quick: Int, slowest: Int, edit rng: random.Rng) -> List<List<Int>> {
+  var lengths = [quick, rng.between(quick * 3 / 2 + 1, slowest)]
+  rng.shuffle(edit lengths)
+  lengths.map(length => List.filled(rng.between(2, 7), length))
+}
+
+test "turns at any two speeds are two families" {
+  set_time_limit(120s)
+  var rng = random.new(each(0..40))
+  quick = rng.between(36, 50)
+  runs = draw_speeds(quick, 3 * quick, edit rng)
+  expect_turns(runs[0] + runs[1], (runs[0].map(_ => "A") + runs[1].map(_ => "B")).join(" "))
+}
+
+test "so are cycles of held notes, with or without a rest at the change" (seed: u32) {
+  var rng = random.new(seed)
+  notes = cycle[..rng.between(6, 10)]
+  quick = notes.size + rng.below(4)
+  runs = draw_speeds(quick, quick * 5 / 2, edit rng)
+  sets = runs.map(run => run.map(length => stretched(notes, length)).join(" "))
+  labels = [runs[0].map(_ => "A").join(" "), runs[1].map(_ => "B").join(" ")]
+  (between, shown) = if rng.chance(0.5) { (" ... ", " - ") } else { (" ", " ") }
+  expect_form(sets.join(between), labels.join(shown))
+}
