@@ -81,7 +81,10 @@ None.
   repetition is seen first.
 - A set that slows down or speeds up is one family of whole cycles, if one of them is within the
   threshold and `max_stretch` of all the others. That one has to be half as long again as
-  `min_length`, plus two frames.
+  `min_length`, plus two frames, unless there are four with nothing but rests between them.
+- Two or more cycles in a row that are too slow or too quick for a family, by up to four times its
+  pace, are a family of their own, and are cut at the same point. They have to differ from it by more
+  than two frames.
 - Cycles share a label whatever rests lie between them, and a set is cut into its cycles.
 - A click or strong noise may end a steady stretch, so `aaaaaaaaXaaaaaaaa` is A A. Under a negated
   distance and a threshold of -1, 300 frames of normal noise come apart 1 time in 100 at a deviation

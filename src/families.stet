@@ -23,9 +23,14 @@ import ./wholes
 // What one family is chosen from. `idle` says of each frame whether it's idle.
 type Search { free: List<Span>, holds: read Holds, idle: [Bool], options: Options }
 
-data Proposal { center: Span, repeats: List<Span> }
+// `other_speeds` has cycles that would be repeats too, but for `max_stretch`.
+data Proposal { center: Span, repeats: List<Span>, other_speeds: List<Span> = [] }
 
 fn Proposal.members(self) -> List<Span> { (@repeats + [@center]).sorted_by(span => span.start) }
+
+fn Proposal.at_all_speeds(self) -> Proposal {
+  Proposal { center: @center, repeats: @repeats + @other_speeds }
+}
 
 // Where a round's passages come from.
 type Source = streaks(Pace) | flaws
@@ -90,14 +95,14 @@ fn Search.add_families(
             .any(each => silences.cuts_a_sound(each, @holds, @options, compare)) {
         put_off.push(seed)
       } else {
-        @add(edit layout, proposal)
+        @add(edit layout, proposal, compare)
       }
     }
   }
 
   for seed in put_off {
     if not @free.any(region => region.contains(seed)) { continue }
-    @add(edit layout, @family_of(seed, found, compare) else continue)
+    @add(edit layout, @family_of(seed, found, compare) else continue, compare)
   }
 }
 
@@ -107,7 +112,8 @@ fn Search.family_of(
   found: Passages,
   compare: pure fn(Int, Int) -> F64 fails NotFinite,
 ) -> Proposal? {
-  whole = @recentered(@shifted(@propose(seed, compare), found.all, compare), compare)
+  whole = @at_first_speed(seed, found, compare)
+    else @recentered(@shifted(@propose(seed, compare), found.all, compare), compare)
   if whole.repeats.is_empty() { return none }
   if @holds.has_rest_before_work() {
     @cut_by_rests(whole, found, compare)
@@ -116,11 +122,36 @@ fn Search.family_of(
   }
 }
 
-fn Search.add(edit self, edit layout: Layout, proposal: Proposal) {
+// A streak can't follow a change to over twice the pace, so the later cycles' streak starts at some
+// point in the last of the earlier ones. Those go first, since they show where a cycle begins.
+fn Search.at_first_speed(
+  self,
+  seed: Span,
+  found: Passages,
+  compare: pure fn(Int, Int) -> F64 fails NotFinite,
+) -> Proposal? {
+  if not found.periods.has(seed) { return none }
+  period = try found.periods.first_where(each => each.end <= seed.start and @is_seed(each, compare))
+  first = @recentered(@propose(period, compare), compare)
+  if first.other_speeds.is_empty() { return none }
+  if first.at_all_speeds().members().any(each => each.has(seed.end)) { first } else { none }
+}
+
+// The cycles at another speed come next, so that they're cut at the same point.
+fn Search.add(
+  edit self,
+  edit layout: Layout,
+  take proposal: Proposal,
+  compare: pure fn(Int, Int) -> F64 fails NotFinite,
+) {
   claim layout.size == old layout.size
 
-  layout.add_family(proposal.center, proposal.repeats)
-  @free = layout.free_regions(@options.min_length)
+  while not proposal.repeats.is_empty() {
+    layout.add_family(proposal.center, proposal.repeats)
+    @free = layout.free_regions(@options.min_length)
+    if proposal.other_speeds.is_empty() { return }
+    proposal = @gathered_by_pace(proposal.other_speeds, compare)
+  }
 }
 
 // The free parts of a passage that are long enough to be sections. A piece of a silence stands for
@@ -146,6 +177,10 @@ fn Search.seeds_in(
 // Whether the span is free, could be a section, and isn't a piece of a silence.
 fn Search.is_seed(self, span: Span, compare: pure fn(Int, Int) -> F64 fails NotFinite) -> Bool {
   @seeds_in(span, compare).first() == span
+}
+
+fn Search.apart_from(self, spans: [Span]) -> Search {
+  Search { ..self, free: @free.flat_map(region => region.without_all(spans)) }
 }
 
 fn Search.propose(
@@ -194,7 +229,7 @@ fn Search.narrowed(
     part = @seeds_in(inside, compare).first() else continue
     if not divides(part, proposal.center, @options.min_length) { continue }
     if tried.any(other => other.is_near(part, @options.min_length / 2)) { continue }
-    narrower = @propose(part, compare)
+    narrower = @apart_from(proposal.other_speeds).propose(part, compare)
     if @is_commoner(narrower, proposal, compare) {
       (proposal, is_narrowed) = (narrower, true)
     } else if narrower.outside(proposal).is_empty() {
@@ -279,9 +314,9 @@ fn Search.recentered(
     // This comes first, since a member that `max_stretch` has cut short could pass for typical.
     if @at_middle_pace(proposal, compare) is some(paced) { proposal = paced }
     typical = centers.ranked(proposal.repeats, @options, compare).first() else return proposal
-    other = @propose(typical, compare)
+    other = @apart_from(proposal.other_speeds).propose(typical, compare)
     if other.repeats.size <= proposal.repeats.size { return proposal }
-    proposal = other
+    proposal = Proposal { ..other, other_speeds: proposal.other_speeds }
   }
 }
 
@@ -292,8 +327,8 @@ fn Search.at_middle_pace(
   proposal: Proposal,
   compare: pure fn(Int, Int) -> F64 fails NotFinite,
 ) -> Proposal? {
-  if proposal.repeats.is_empty()
-      or 2 * proposal.center.length() < @options.sure_length() + @options.min_length {
+  is_short = 2 * proposal.center.length() < @options.sure_length() + @options.min_length
+  if proposal.repeats.is_empty() or (is_short and @two_in_a_row(proposal.members()) is none) {
     return none
   }
 
@@ -304,25 +339,44 @@ fn Search.at_middle_pace(
   // Their ends are surer when they're found from the middle.
   middle = centers.by_pace(rough, @options)[0]
   all = paces.performances(middle, @free, @holds, @options, compare)
-  center = centers.by_pace(all, @options)[0]
-  if center.length() < @options.sure_length() { return none }
+
+  // A short passage is often found at another pace by chance, but not four times in a row.
+  is_set = all.size >= 4
+    and every at in 1..all.size { @holds.have_no_work_between(all[at - 1], all[at]) }
+  if not is_set and centers.by_pace(all, @options)[0].length() < @options.sure_length() {
+    return none
+  }
 
   // Chance can lead from one passage to another that only overlaps it.
   start = proposal.center.start
   if not all.any(each => (each.start - start).abs() <= @options.min_length / 4) { return none }
-  found = all.filter(each => alignment.as_repeats(center, each, @options, compare) is not none)
-  paced = Proposal { center, repeats: found }
-  members = paced.members()
-  is_gained = missed.all(span => members.any(member => member.has(span.middle())))
-  if is_gained and not found.is_empty() and paced.extent() >= proposal.extent() {
+  paced = @gathered_by_pace(all, compare)
+  taken = paced.at_all_speeds().members()
+  is_gained = missed.all(span => taken.any(each => each.has(span.middle())))
+  if is_gained and not paced.repeats.is_empty() and paced.extent() >= proposal.extent() {
     paced
   } else {
     none
   }
 }
 
+// Makes a family of the performances at the middle pace, and sets aside those at other speeds.
+fn Search.gathered_by_pace(
+  self,
+  all: [Span],
+  compare: pure fn(Int, Int) -> F64 fails NotFinite,
+) -> Proposal {
+  center = centers.by_pace(all, @options)[0]
+  other_speeds = paces.at_other_speeds(center, all, @holds, @options)
+  found = all.filter(
+    each => not other_speeds.has(each)
+      and alignment.as_repeats(center, each, @options, compare) is not none
+  )
+  Proposal { center, repeats: found, other_speeds }
+}
+
 // How many performances it has, and then how many frames.
 fn Proposal.extent(self) -> (Int, Int) {
-  members = @members()
-  (members.size, members.sum(member => member.length()))
+  all = @at_all_speeds().members()
+  (all.size, all.sum(each => each.length()))
 }

@@ -63,6 +63,15 @@ fn Holds.bout_with(self, frame: Int) -> read Bout {
 
 pub fn Holds.bout_at(self, frame: Int) -> Span { @bout_with(frame).span }
 
+// Whether the second span follows the first with at most a sliver between them, and no rest.
+pub fn Holds.are_in_a_row(self, first: Span, second: Span, options: Options) -> Bool {
+  second.start - first.end < options.min_length and @bout_at(first.start).contains(second)
+}
+
+pub fn Holds.have_no_work_between(self, first: Span, second: Span) -> Bool {
+  first.end == second.start or @bout_with(first.end).span.start == second.start
+}
+
 pub fn Holds.bout_count(self) -> Size { @bouts.size }
 
 pub fn Holds.has_rest_before_work(self) -> Bool { (@bouts.last()?.span.start else 0) > 0 }

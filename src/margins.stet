@@ -6,6 +6,7 @@ import ./centers
 import ./holds { Holds }
 import ./layout { Layout, Piece }
 import ./options { Options }
+import ./paces
 import ./repeats
 import ./returns
 import ./silences
@@ -63,6 +64,16 @@ fn best_trial(
   regions = layout.regions(piece => piece.family is not some(other) or other > family)
   var cores = List<Span>(), places = List<Span>()
   var leads = returns.find(kept, regions, holds, options, compare)
+
+  // A piece of a cycle at another speed can look like a return.
+  if not leads.is_empty() {
+    open = layout.regions(piece => piece.family is not some(other) or other >= family)
+    all = paces.performances(kept, open, holds, options, compare)
+    others = paces.at_other_speeds(kept, all, holds, options)
+    leads.retain(
+      lead => not lead.readings.any(each => others.any(other => other.has(each.span.middle())))
+    )
+  }
 
   // A trim for the piece of a cycle that a recording starts with could rule out one for later sets.
   if holds.has_rest_before_work() { leads.sort_by(each => each.region.start == 0) }

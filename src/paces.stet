@@ -37,6 +37,31 @@ pub fn performances(
   with_ends(passage, found, regions, options, compare)
 }
 
+// The runs of two or more performances that are all too slow for the center, or all too quick. Ends
+// are only sure to a frame, so two frames more or fewer aren't another speed.
+pub fn at_other_speeds(center: Span, all: [Span], holds: Holds, options: Options) -> List<Span> {
+  others = all.filter(span => {
+    not options.allows_pace(center, span) and (span.length() - center.length()).abs() > 2
+  })
+
+  var runs = List<Span>()
+  for at in 1..others.size {
+    (span, next) = (others[at - 1], others[at])
+    if holds.are_in_a_row(span, next, options)
+        and next.start - span.end <= options.min_length / 4
+        and (span.length() > center.length()) == (next.length() > center.length()) {
+      runs.extend([span, next])
+    }
+  }
+
+  // One that's only just within reach of the center goes with those that it's nearer to.
+  nearest = runs.min_by(span => center.stretch_to(span)) else return []
+  all.filter(
+    span => runs.has(span)
+      or (options.allows_pace(center, span) and nearest.stretch_to(span) < center.stretch_to(span))
+  )
+}
+
 // The places that would match the passage, if it were slowed down or sped up to this length.
 fn at_length(
   passage: Span,

@@ -33,7 +33,7 @@ fn Search.cycles_in(
 
   first = @recentered(@shifted(@propose(period, compare), found.all, compare), compare)
   cycles = try @started_at_rest(first, compare)
-  if @is_commoner(cycles, whole, compare) { cycles } else { none }
+  if @is_commoner(cycles.at_all_speeds(), whole.at_all_speeds(), compare) { cycles } else { none }
 }
 
 // Tries starting the cycles where each bout does, and keeps the cut with the most whole ones. It's
@@ -49,6 +49,7 @@ fn Search.started_at_rest(
   for region in @free {
     if region.start != @holds.bout_at(region.start).start { continue }
     if starts_with_one(region, given) or starts_with_one(region, most) { continue }
+    if starts_with_one(region, proposal.other_speeds) { continue }
     opening = @opening(region, given, proposal.center, compare)
     if not @is_same_cycle(opening, proposal.center, two, compare) { continue }
     other = @propose(opening, compare)
@@ -69,13 +70,10 @@ fn starts_with_one(region: Span, cycles: [Span]) -> Bool {
   cycles.any(cycle => cycle.start == region.start)
 }
 
-// The first two cycles that have at most a sliver between them, and no rest.
 fn Search.two_in_a_row(self, cycles: [Span]) -> Span? {
   for at in 1..cycles.size {
     (cycle, next) = (cycles[at - 1], cycles[at])
-    if next.start - cycle.end < @options.min_length and @holds.bout_at(cycle.start).contains(next) {
-      return cycle.hull(next)
-    }
+    if @holds.are_in_a_row(cycle, next, @options) { return cycle.hull(next) }
   }
 
   none
@@ -195,6 +193,5 @@ fn Search.is_only_begun_midway(
   }
 
   piece = Span { start: 0, end: first.start }
-  later = Search { ..self, free: @free.flat_map(region => region.without(piece)) }
-  later.narrowed(cycles, passages, compare) == cycles
+  @apart_from([piece]).narrowed(cycles, passages, compare) == cycles
 }

@@ -92,9 +92,8 @@ fn Mending.earlier_cycle(self, compare: pure fn(Int, Int) -> F64 fails NotFinite
 }
 
 fn Mending.are_in_a_row(self) -> Bool {
-  bout = @holds.bout_at(@members[0].start)
   every at in 1..@members.size {
-    @members[at].start - @members[at - 1].end < @options.min_length and bout.contains(@members[at])
+    @holds.are_in_a_row(@members[at - 1], @members[at], @options)
   }
 }
 
