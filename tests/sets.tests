@@ -110,3 +110,18 @@ test "a rest at the start doesn't change how a song is cut" {
   expect_form(song, form)
   expect_form("... {song}", "- {form}")
 }
+
+test "a few frames of a cycle at either end don't part the cycles of a short set" {
+  (recording, form, start) = each(
+    ("hij {cycle} ... {cycles(2)}", "A B - B B", 3),
+    ("{cycle} ... {cycles(2)} ... {cycle} ... {cycle} abc", "A - A A - A - A B", 0),
+  )
+
+  expect_form(recording, form)
+  expect analyzed(recording).excerpt() == span(start, start + 10)
+}
+
+test "they join the cycle beside them if it then still matches the whole ones" {
+  expect_form("j{cycle} ... {cycles(2)}", "A - A A")
+  expect_form("{cycles(2)} ... {cycle}a", "A A - A")
+}
