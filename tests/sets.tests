@@ -1,7 +1,7 @@
 // Sets of cycles, with rests between them.
 import random
 import refrain { Options }
-import ./model { span }
+import ./model { as_repeat, same, span }
 import ./recordings { analyzed, expect_form, usual }
 
 const cycle = "abcdefghij"
@@ -124,4 +124,25 @@ test "a few frames of a cycle at either end don't part the cycles of a short set
 test "they join the cycle beside them if it then still matches the whole ones" {
   expect_form("j{cycle} ... {cycles(2)}", "A - A A")
   expect_form("{cycles(2)} ... {cycle}a", "A A - A")
+}
+
+// Whether a cycle with a piece beside it is still a repeat of a whole one.
+fn still_matches(notes: Str, longer: Str) -> Bool {
+  frames = "{notes}{longer}".bytes
+  as_repeat(span(0, notes.size), span(notes.size, frames.size), frames, usual, same) is not none
+}
+
+test "any short sets are whole cycles, with a few frames of one at either end or both" (seed: u32) {
+  var rng = random.new(seed)
+  notes = "abcdefghijklmn"[..rng.between(8, 14)]
+  (head, tail) = (notes[notes.size - rng.below(4)..], notes[..rng.below(4)])
+  var counts = List.filled_by(rng.between(1, 3), _ => rng.between(1, 3)) + [2]
+  rng.shuffle(edit counts)
+  sets = counts.map(count => List.filled(count, notes).join(" ")).join(" ... ")
+  is_head_apart = not still_matches(notes, "{head}{notes}")
+  is_tail_apart = not still_matches(notes, "{notes}{tail}")
+  (before, label) = if is_head_apart { ("A ", "B") } else { ("", "A") }
+  after = if not is_tail_apart { "" } else if is_head_apart { " C" } else { " B" }
+  recording = "{head}{" ".repeat(Int(is_head_apart))}{sets}{" ".repeat(Int(is_tail_apart))}{tail}"
+  expect_form(recording, "{before}{counts.map(count => labels(label, count)).join(" - ")}{after}")
 }
