@@ -85,6 +85,8 @@ None.
 - Two or more cycles in a row that are too slow or too quick for a family, by up to four times its
   pace, are a family of their own, and are cut at the same point. They have to differ from it by more
   than two frames.
+- Fewer than `min_length` frames of a cycle at either end of the recording don't part the cycles. They
+  join the one beside them if it then still matches the whole ones, and are otherwise a section.
 - Cycles share a label whatever rests lie between them, and a set is cut into its cycles.
 - A click or strong noise may end a steady stretch, so `aaaaaaaaXaaaaaaaa` is A A. Under a negated
   distance and a threshold of -1, 300 frames of normal noise come apart 1 time in 100 at a deviation

@@ -8,11 +8,32 @@ fn Search.cut_by_rests(
   found: Passages,
   compare: pure fn(Int, Int) -> F64 fails NotFinite,
 ) -> Proposal {
+  if @without_end_pieces(whole, found, compare) is some(trimmed) { whole = trimmed }
   var cycles = (@cycles_in(whole, found, compare) else @started_at_rest(whole, compare))
     else return @narrowed(whole, found.all, compare)
   while @cycles_in(cycles, found, compare) is some(shorter) { cycles = shorter }
   part = @narrowed(cycles, found.all, compare)
   if part != cycles and @is_only_begun_midway(cycles, found.all, compare) { cycles } else { part }
+}
+
+// The few frames of a cycle that a recording starts or stops with also lie beside a cycle within a
+// set. So a cycle and a bit comes back, and its streak may be the strongest.
+fn Search.without_end_pieces(
+  self,
+  whole: Proposal,
+  found: Passages,
+  compare: pure fn(Int, Int) -> F64 fails NotFinite,
+) -> Proposal? {
+  members = whole.members()
+  (is_at_start, is_at_end) = (members[0].start == 0, members[members.size - 1].end == @idle.size)
+  if not is_at_start and not is_at_end { return none }
+  cycles = try @shorter_cycles(whole, 1, found, compare)
+  all = cycles.members()
+  (head, tail) = (all[0].start, @idle.size - all[all.size - 1].end)
+  leaves_piece = (is_at_start and 0 < head < @options.min_length)
+    or (is_at_end and 0 < tail < @options.min_length)
+  is_a_bit_shorter = whole.center.length() - cycles.center.length() < 2 * @options.min_length
+  if leaves_piece and is_a_bit_shorter and all.size >= members.size { cycles } else { none }
 }
 
 // Two sets make one long streak, which is stronger than any within a set. Narrowing it part by part
@@ -23,17 +44,28 @@ fn Search.cycles_in(
   found: Passages,
   compare: pure fn(Int, Int) -> F64 fails NotFinite,
 ) -> Proposal? {
+  cycles = try @shorter_cycles(whole, @options.min_length, found, compare)
+  if @is_commoner(cycles.at_all_speeds(), whole.at_all_speeds(), compare) { cycles } else { none }
+}
+
+// The best supported cycles within the members that are at least so much shorter than the center.
+fn Search.shorter_cycles(
+  self,
+  whole: Proposal,
+  by: Int,
+  found: Passages,
+  compare: pure fn(Int, Int) -> F64 fails NotFinite,
+) -> Proposal? {
   if @holds.bout_count() < 2 { return none }
   members = whole.members()
   period = try found.periods.first_where(each => {
-    each.length() + @options.min_length <= whole.center.length()
+    each.length() + by <= whole.center.length()
       and members.any(member => member.has(each.middle()))
       and @is_seed(each, compare)
   })
 
   first = @recentered(@shifted(@propose(period, compare), found.all, compare), compare)
-  cycles = try @started_at_rest(first, compare)
-  if @is_commoner(cycles.at_all_speeds(), whole.at_all_speeds(), compare) { cycles } else { none }
+  @started_at_rest(first, compare)
 }
 
 // Tries starting the cycles where each bout does, and keeps the cut with the most whole ones. It's
@@ -97,8 +129,14 @@ fn Search.opening(
     return Span { start, end: again?.start else (first.end - head.length()) }
   }
 
-  if @options.allows_pace(region, center) { return region }
-  Span { start, end: min(start + center.length(), region.end) }
+  // A recording may stop just after the next cycle has begun.
+  end = min(start + center.length(), region.end)
+  begins_again = end < region.end == @idle.size and trail.is_match(compare(start, end), @options)
+  if @options.allows_pace(region, center) and not begins_again {
+    region
+  } else {
+    Span { start, end }
+  }
 }
 
 // Two cycles in a row have all of one that's cut at any other point.

@@ -24,10 +24,13 @@ pub fn absorb(
 
   absorb_each(edit layout, holds, options, compare)
 
-  // A center at the very limit on pace leaves no room, where another member would.
+  // A center at the very limit on pace leaves no room, where another member would. So does one that
+  // has taken in a sliver, and one that's beside the next would change along with it.
   var is_moved = false
   for family in families_beside_slivers(layout, options) {
-    members = centers.by_pace(layout.members(family), options)
+    settled_first =
+      layout.members(family).sorted_by(each => is_beside_sliver(layout, each, options))
+    members = centers.by_pace(settled_first, options)
     center = centers.first_of(members, options, compare) else panic("its own center will do")
     if center == layout.centers[family] { continue }
     layout.set_family(family, center, members.filter(member => member != center))
@@ -35,6 +38,13 @@ pub fn absorb(
   }
 
   if is_moved { absorb_each(edit layout, holds, options, compare) }
+}
+
+fn is_beside_sliver(layout: Layout, span: Span, options: Options) -> Bool {
+  layout.pieces.any(
+    piece => is_sliver(piece, options)
+      and (piece.span.end == span.start or piece.span.start == span.end)
+  )
 }
 
 fn families_beside_slivers(layout: Layout, options: Options) -> List<Size> {
