@@ -55,6 +55,7 @@ pub fn mend(
 // Starts from three members, since any one may have a wrong note just where it matters.
 fn Mending.seeds(self, compare: pure fn(Int, Int) -> F64 fails NotFinite) -> List<Span> {
   var seeds = List<Span>()
+  if not @members.any(member => @has_sudden_note(member, compare)) { return seeds }
   for at in [0, 1, @members.size - 1] {
     for passage in @passages_at(at) + [@with_shared_frames(@members[at], compare)] {
       if not seeds.has(passage) and @is_promising(passage, @members[at], compare) {
@@ -65,6 +66,21 @@ fn Mending.seeds(self, compare: pure fn(Int, Int) -> F64 fails NotFinite) -> Lis
 
   if @earlier_cycle(compare) is some(cycle) { seeds.push_unique(cycle) }
   seeds
+}
+
+// Whether a note in or near the member is unlike the frames on both sides, as a wrong one would be.
+// A smooth signal has none, and its seeds are many and slow to try.
+fn Mending.has_sudden_note(
+  self,
+  member: Span,
+  compare: pure fn(Int, Int) -> F64 fails NotFinite,
+) -> Bool {
+  bout = @holds.bout_at(member.start)
+  @holds.pieces_of(@holds.around(member, member.length())).any(note => {
+    [note.start, note.end].all(cut => {
+      cut == bout.start or cut == bout.end or not trail.is_match(compare(cut - 1, cut), @options)
+    })
+  })
 }
 
 // If the members are cycles, their repetition may really be first seen before a wrong note. Returns
