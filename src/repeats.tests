@@ -1,5 +1,7 @@
 // The repeats of the text's first few letters.
 fn repeats_of(text: Str, length: Size) -> List<Text> {
+  require length <= text.size
+
   options = Options { threshold: 0.8, min_length: 4 }
   found = find(
     Span { start: 0, end: length },

@@ -506,7 +506,16 @@ test "nor is one left among held notes, at any limit on pace" (seed: u32, min_le
   expect_none_overlooked(frames, Options { threshold: 1.0, min_length, max_stretch })
 }
 
-// A piece of a hold isn't expected to match, since holds only match whole.
+// Whether the passage is a piece of a silence of six frames or more, but for a click of one or two.
+fn is_silence_and_click(frames: [u8], start: Size, length: Size) -> Bool {
+  any at in max(start - 5, 0)..min(start + length, frames.size - 5) {
+    frames[at..at + 6].all(note => note == frames[at])
+      and frames[start..start + length].count(note => note != frames[at]) <= 2
+  }
+}
+
+// A piece of a hold isn't expected to match, since holds only match whole. So do silences with
+// clicks.
 fn expect_none_overlooked(frames: [u8], options: Options) {
   length = options.min_length
   var first_seen = Map<List<u8>, Int>()
@@ -517,6 +526,7 @@ fn expect_none_overlooked(frames: [u8], options: Options) {
         or frames.get(start + length) == frames[start]
       passage = frames[start..start + length]
       if is_held and passage.all(note => note == passage[0]) { continue }
+      if is_silence_and_click(frames, start, length) { continue }
       expect start - first_seen.get_or_insert(passage, start) < length
     }
   }
