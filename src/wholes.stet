@@ -376,7 +376,7 @@ fn Mending.center_of_remainders(
 }
 
 // Whether the wholes have at most one wrong note each, and at least one between them. Chance can do
-// as much for a pair, so it takes more to trust short ones, or a cut that the search didn't make.
+// as much for short ones, so it takes three of those, and no cut that the search didn't make.
 fn Mending.is_sure(
   self,
   wholes: Wholes,
@@ -385,7 +385,7 @@ fn Mending.is_sure(
 ) -> Bool {
   (center, others) = (wholes.center, wholes.repeats())
   is_short = center.length() < @options.sure_length()
-  if (makes_cuts and is_short) or ((makes_cuts or is_short) and others.size < 2) { return false }
+  if is_short and (makes_cuts or others.size < 2) { return false }
   if makes_cuts {
     ends = others.map(other => @shared_ends(center, other, compare))
     if not ends.any(each => each.0) or not ends.any(each => each.1) { return false }

@@ -33,6 +33,11 @@ test "a wrong note just before the end of the recording is part of the last vers
   expect_form("abcdefghijklmnopqrst abcdefghijklmnopqr?t", "A A", options)
 }
 
+test "a verse at either end of the recording is whole, though its only repeat lies apart" {
+  expect_form("{cycle} 012345 abcdefgh?j", "A B A")
+  expect_form("a?cdefghij 012345 {cycle}", "A B A")
+}
+
 fn with_wrong_note(notes: Str, at: Size, wrong: Str) -> Text {
   "{notes[..at]}{wrong}{notes[at + 1..]}"
 }
