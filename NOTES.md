@@ -75,9 +75,9 @@ None.
 - Cycles that follow each other directly are cut at the point where their repetition is first seen.
   That may be before a flaw, if it makes room for one more cycle. It's also before one wrong note if
   their bout starts there, or if the last cycle would otherwise lack its end. Cycles shorter than
-  `min_length` are grouped. They're cut to start where a rest ends instead, if that makes room for more whole
-  cycles. One that lacks a few frames at an end of its bout isn't whole, even if it meets the
-  threshold, unless it only lacks idle frames at its end. A tie goes to the cut at which the
+  `min_length` are grouped. They're cut to start where a rest ends instead, if that makes room for
+  more whole cycles. One that lacks a few frames at an end of its bout isn't whole, even if it meets
+  the threshold, unless it only lacks idle frames at its end. A tie goes to the cut at which the
   repetition is seen first.
 - A set that slows down or speeds up is one family of whole cycles, if one of them is within the
   threshold and `max_stretch` of all the others. That one has to be half as long again as

@@ -40,7 +40,7 @@ call fails with `NotFinite`, which names the two frames.
 | Option | What it means | How to choose it |
 |-|-|-|
 | `threshold` | The lowest mean similarity that counts as a repeat | Just under what matching frames score, about a sixth of the way down to what unrelated ones do. For frames of chords and a cosine, start at 0.9 |
-| `min_length` | The fewest frames in a repeated section | About half of the shortest section that you expect. Much less, and chance likenesses become sections |
+| `min_length` | The fewest frames in a repeated section | About half of the shortest section that you expect, but try 50 to 100 first if that's more. Too few, and chance likenesses become sections. Hundreds can make the search take minutes |
 | `max_stretch` | How many times as long as its representative a repeat may be, or the reverse | From 1 to 2. The default is 1.5 |
 
 Halfway down is much too low. An alignment picks the pairs that match best, so unrelated passages
@@ -99,8 +99,9 @@ family. Choosing a section that's already a representative changes nothing. You 
 the new answer, for the same family or another.
 
 The answer may be from `find` or `find_with_rests`. Pass the frames, options and similarity that gave
-it. The wrong number of frames panics, and other differences aren't noticed. The call can fail with
-`NotFinite`, as `find` can, or with a `BadChoice`:
+it. The wrong number of frames panics, and other differences aren't noticed, so a choice at a lower
+threshold can give repeats that the search's would refuse. The call can fail with `NotFinite`, as
+`find` can, or with a `BadChoice`:
 
 | `BadChoice` | When |
 |-|-|
@@ -110,9 +111,9 @@ it. The wrong number of frames panics, and other differences aren't noticed. The
 
 A choice doesn't search again. It lines up one family, and looks back through the recording to tell
 whether the chosen section is steady, usually at two comparisons a frame. In a song of 100,000
-frames that took 13 ms, and lining up two passages of 30,000 took 2 seconds. It's slower where the
-section begins in a long silence or fades in from one, since that silence is then compared with
-itself.
+frames that took 13 ms, and lining up two passages of 30,000 took 2 seconds. It can be as slow as the
+search where the section begins in a long silence or fades in from one, since that silence is then
+compared with itself. After 200,000 frames of silence, that took 35 seconds.
 
 ### Rests, and counting cycles
 
@@ -154,10 +155,10 @@ always positions in the recording that you passed.
 
 No other section reaches into a rest or across one. Fewer than `min_length` frames between a repeat
 and a rest join the repeat if it then still meets the threshold and `max_stretch`, and are otherwise
-a section of their own.
+a section of their own. The same goes for a few frames of a cycle at either end of the recording.
 
 Cycles that follow each other directly are cut to start where a rest ends, if that makes room for
-more whole cycles. So a recording that starts in mid-cycle doesn't spoil the later sets. There are
+more whole cycles. So a recording that starts in mid-cycle needn't spoil the later sets. There are
 limits:
 - Some set of that cycle has to begin just where a rest ends, and some set needs two whole cycles in
   a row. In a tie, the cycles are cut where their repetition is first seen. That can happen if there
@@ -166,12 +167,44 @@ limits:
   lead-in does. The cuts in its set then move by a few frames, and so do those in the other sets if
   they couldn't otherwise share its label.
 - A part that occurs a quarter more often than the whole cycle still divides it. That can happen if
-  many cycles are interrupted, or there are only a few and the recording stops in mid-cycle. The piece
-  that a recording starts with isn't counted.
+  many cycles are interrupted, or there are only a few and the recording stops in mid-cycle. Sets of
+  four that each end in half a cycle are counted in halves.
+- The piece that a recording starts with doesn't count toward that quarter, but only if there's work
+  after a rest. It can still count if it follows an opening rest, or the recording also stops in
+  mid-cycle.
+- Pieces at both ends of the recording can pass for a repeat, if together they're `min_length` frames.
+  That spoils about 1 in 200 recordings of short sets with a few such frames.
+- A lead-in after each rest can cost a set of two a cycle. `XY abcdefghij ... XY abcdefghij abcdefghij`
+  is A - A B.
 - A pause between cycles that's too short for a rest is ordinary frames. It's a section or a part of
   one, and a set's last cycle may be labeled apart for lacking it. So keep `min_rest` under those.
 - The cut is worked out from the first cycle after a rest, so noise there can hide it. Of 200 drawn
   recordings of two or three short sets, with wrong notes and an uneven pace, 5 were miscounted.
+
+Without rests, a repeat may take in the start of a long silence and leave the remainder as a section.
+
+### Changes of pace
+
+A set that slows down or speeds up is one family of whole cycles, if one of them is within the
+threshold and `max_stretch` of all the others. Where the speed changes by more than that, each speed
+that lasts two cycles or more is a family of its own. So five cycles of 70 frames and then five of 40
+are A A A A A B B B B B. A cut may fall a few frames from where a cycle starts, or within a held
+note. There are limits:
+- Very short cycles are only helped in a set of four or more. NOTES.md has the length.
+- The cuts can be wrong where a lone cycle is over twice as quick as its neighbor, or the speed jumps
+  about that far more than once, or drifts over a fourfold range.
+- Wrong notes in a set that changes pace spoil about 1 in 20.
+
+### Wrong notes
+
+A performance with one wrong note that still meets the threshold is whole, and doesn't change how the
+others are cut. There are limits:
+- With only two performances, a wrong note among the first or last two may be left out, along with
+  what's beyond it, if unrelated frames come next. One matching note there may be chance.
+- A wrong first note in the first cycle after an introduction can move every cut by a note.
+- Many flawed performances can still mislead the search. With a wrong note in 3 or 4 of every 10,
+  about 1 in 500 drawn recordings of cycles is miscut, and 1 in 100 songs. It's commoner where one
+  wrong note only just meets the threshold.
 
 ### A flaw near either end
 
@@ -212,21 +245,28 @@ Any rests are set aside first, and the search keeps to the bouts of work between
 
 It looks for diagonal streaks in the table that compares every frame with every other, letting them
 bend where the pace changes. The passage with the strongest streak then takes all of its repeats as
-a family, unless a part of it also comes back alone, which goes first. That goes on among the frames
+a family, unless a part of it also comes back alone, which goes first. If some of its performances
+are too slow or too quick for it, one of middle pace takes its place. That goes on among the frames
 that are left. A family is then trimmed if that gains it a return, and families that only ever occur
-together are joined. Each family then reaches past the flaws at its ends. Last, a section that's left
-over takes the label of any exact copy of it, unless one is only a piece of a steady stretch.
+together are joined. Each family then reaches past the flaws at its ends, and is cut again if a wrong
+note misled it. Last, a section that's left over takes the label of any exact copy of it, unless one
+is only a piece of a steady stretch.
 
 The search is greedy, so it can miss or break up a repeat that only just meets the threshold, or
 that's tangled with chance likenesses. Two identical sections that are each in a family with repeats
-may stay apart. NOTES.md has the finer rules.
+may stay apart. A part has to be a quarter commoner than the whole to go first, so after five verses
+that each have a chorus, one more chorus is labeled as new. NOTES.md has the finer rules.
 
-Time grows with the square of the length. With a cheap similarity function, 5,000 frames take a
-second or two at most. 20,000 take 1 to 4 seconds if they're like a song, and 10 to 25 if much of
+Time grows with the square of the length. With a cheap similarity function, 5,000 frames usually take
+a second or two. 20,000 usually take 1 to 5 seconds if they're like a song, and 10 to 25 if much of
 the table matches. A song of 100,000 took about 35 seconds and 20 MB, and one passage of 30,000
 played twice took 29 MB. The table isn't stored, so some pairs of frames are compared more than
 once. Frames in a rest don't count toward that length, and each only costs a call of `is_idle`
-and a byte.
+and a byte. Two kinds of input are known to take far longer:
+- A large `min_length`, where frames often match by chance. 5,000 drawn numbers took 20 seconds at 500,
+  and half a second at 50. 20,000 gave no answer in 25 minutes at 2,000.
+- Several kinds of cycle with uneven silences between them. 5,000 frames can take 5 to 40 seconds
+  with `find`, and are quick with `find_with_rests`.
 
 ## What's proved
 
@@ -276,9 +316,7 @@ For every alignment, whichever call gave it:
 
 Options, spans and a `min_rest` that are out of range panic too.
 
-**Only tested.** Some of these are known to fail, and REVIEWS.md has the inputs. Two clicks can cut a
-silence into repeats of itself, and make it the excerpt. Two wrong notes, or a piece of a cycle at
-either end of the recording, can divide cycles or spoil their count.
+**Only tested,** and within the limits that are given above:
 - No other alignment scores higher. The tests compare it with every possible path between short
   passages, and scale longer ones up to the largest floats.
 - A representative that you didn't choose is the most typical of its family, a repeated section has
@@ -291,17 +329,24 @@ either end of the recording, can divide cycles or spoil their count.
   frame of a rest, and 8 million such frames fit in 12 MB.
 - Sets are cut into their cycles, which start where a rest ends. The tests count 20 noisy cycles with
   pauses of 5 to 120 frames in 100 recordings, and the sets of 60 that start in mid-cycle.
+- A few frames of a cycle at either end don't part the cycles of a short set. The tests draw sets of
+  one to three cycles, with up to three such frames at each end.
+- A set that slows down or speeds up is one family of whole cycles, and two speeds are two families.
+  The tests draw smooth cycles and cycles of held notes, with and without rests.
+- One wrong note moves no cut. The tests put one at each place in drawn sets and songs, and count the
+  faults in 1,000 recordings that have many.
 - The repeats are found. The tests recover every form of up to seven sections and four labels whose
   parts can be told apart, forms under noise and changes of pace, and sequences of 12,000 frames.
 - A verse stays one section if its flaws are short, and at least `min_length` frames from its ends
   and from each other.
 - A verse is whole if the run beyond its flaw is twice as long. The tests draw wrong notes,
   changes of pace and verses in a row, and added or missing notes near an end.
-- A silence isn't the excerpt if something else comes back, even with some noise or after a fade.
+- A silence isn't the excerpt if something else comes back, even with some noise, a few clicks or
+  after a fade. Clicks that come back in exactly the same pattern are cycles, and can be the excerpt.
 - No section is labeled as new if another is an exact copy, unless one is a rest or a piece of a
   steady stretch, or they're shorter than `min_length`.
 - At a threshold of 1, no exact repeat is left among the sections that never come back, at any
-  `max_stretch`. A piece of a steady stretch doesn't count.
+  `max_stretch`. A piece of a steady stretch doesn't count, with or without a click.
 - The scale of the similarity doesn't matter, and memory doesn't grow as the table does.
 - A return that lacks a short lead-in or tail gets its family's label. The tests draw songs and
   cycles that share such frames, and put a wrong note at each place in the return.
@@ -319,8 +364,11 @@ either end of the recording, can divide cycles or spoil their count.
   fault in up to 3 of 100. With 12 triads that are compared by the notes they share, 289 songs of 300
   have no fault at 0.9.
 
-- A steady stretch is never two sections, and neither it nor a slow drift is a repeat of itself. A
-  click or strong noise can end one, and its pieces may then be repeats. NOTES.md has the limit.
+- An unbroken steady stretch is never cut into two steady sections, and its pieces are never repeats of
+  each other. A click or strong noise can end one, and the stretches on either side may then be
+  repeats. NOTES.md has the limit.
+- A slow drift with no noise isn't a repeat of itself. With light noise it can be: that happened to 16
+  of 200 climbs whose noise had a deviation of a quarter of the threshold's distance.
 - Your function always gets the earlier frame first, and never a frame and itself.
 - Any answer of your function that isn't finite is reported, and no finite one causes a panic. The
   tests spoil each pair of frames in turn. A pair that's never compared can't be reported.
