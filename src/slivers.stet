@@ -24,8 +24,9 @@ pub fn absorb(
 
   absorb_each(edit layout, holds, options, compare)
 
-  // A center at the very limit on pace leaves no room, where another member would. So does one that
-  // has taken in a sliver, and one that's beside the next would change along with it.
+  // A center that's at the very limit on pace, or has taken in a sliver, leaves no room where
+  // another member would. In a tie, the new one is a member that won't have to take in a sliver
+  // itself.
   var is_moved = false
   for family in families_beside_slivers(layout, options) {
     settled_first =
